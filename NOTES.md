@@ -1,0 +1,16 @@
+# Notes
+
+## Open questions about the spec
+- **Is a node paired with itself an edge?** It couldn't get exactly one direction, and dropping it would hide a mistake in the data. So it's refused.
+- **How many nodes must it handle?** The spec gives no size, so the package sets no limit. Finding two orderings directs every missing edge, as the spec describes, so it suits thousands of nodes and not millions.
+
+## Rules that must always hold
+1. Every pair that I give gets exactly one direction, and no other pair gets one.
+2. If an edge points from a to b, and another from b to c, then one points from a to c.
+3. I can check each step of a contradiction against my graph, and the chain ends on the reverse of the choice that it began with.
+4. I only get a contradiction if no transitive orientation exists.
+5. Each of the two orderings lists every node once, and one node precedes another in both exactly when an edge points that way.
+6. If two such orderings exist, I get them.
+
+## Other rules
+- A pair that's given twice, either way round, is one edge.
