@@ -1,0 +1,148 @@
+// A set of nodes, kept as one bit each in blocks of 64. Only the blocks that have a member are
+// stored, so a sparse set is small, and a dense one is compared 64 nodes at a time.
+
+import masks
+
+const block_size = 64
+
+type BlockNumber = Int where 0 <= it <= (1 << 56) / block_size  // The largest Size is 2^56.
+type Block { number: BlockNumber, bits: u64 }
+
+pub type NodeSet { blocks: List<Block> }
+  claim every j in 0..@blocks.size {
+    every i in 0..j { @blocks[i].number < @blocks[j].number }
+  }
+
+pub fn NodeSet.new() -> NodeSet {
+  claim every node: Int { not result.holds(node) }
+
+  NodeSet { blocks: [] }
+}
+
+pub fn NodeSet.has(self, node: Size) -> Bool {
+  claim result == @holds(node)
+
+  @bits_of(node / block_size) & bit_of(node) != 0
+}
+
+pub fn NodeSet.add(edit self, node: Size) {
+  claim every other: Int { @holds(other) == ((old self).holds(other) or other == node) }
+
+  number = node / block_size
+  at = @slot_of(number)
+  if at < @blocks.size and @blocks[at].number == number {
+    @blocks[at].bits |= bit_of(node)
+  } else {
+    @blocks.insert(at, Block { number, bits: bit_of(node) })
+  }
+}
+
+pub fn NodeSet.remove(edit self, node: Size) {
+  claim every other: Int { @holds(other) == ((old self).holds(other) and other != node) }
+
+  number = node / block_size
+  at = @slot_of(number)
+  if at < @blocks.size and @blocks[at].number == number {
+    @blocks[at].bits &= ~bit_of(node)
+
+    // Without this, each search from a busy node would pass over all that it had ever held.
+    if @blocks[at].bits == 0 { _ = @blocks.remove(at) }
+  }
+}
+
+// Returns the members in rising order.
+pub fn NodeSet.list(self) -> List<Size> {
+  claim every node: Size { result.has(node) == @holds(node) }
+  claim is_rising(result)
+
+  @outside(NodeSet())
+}
+
+// Returns the members that the other set doesn't have, in rising order.
+pub fn NodeSet.outside(self, other: NodeSet) -> List<Size> {
+  claim every node: Size { result.has(node) == (@holds(node) and not other.holds(node)) }
+  claim is_rising(result)
+
+  var nodes = List<Size>()
+  for at, block in @blocks {
+    invariant is_rising(nodes)
+    invariant at == @blocks.size or every node in nodes { node < @blocks[at].number * block_size }
+    invariant every node: Size {
+      nodes.has(node)
+        == (@holds(node)
+          and not other.holds(node)
+          and (at == @blocks.size or node < @blocks[at].number * block_size))
+    }
+
+    bits = block.bits & ~other.bits_of(block.number)
+    prove every node: Size {
+      if node / block_size == block.number {
+        has_bit(bits, node % block_size) == (@holds(node) and not other.holds(node))
+      }
+    }
+
+    push_members(edit nodes, Block { ..block, bits })
+  }
+
+  nodes
+}
+
+fn push_members(edit nodes: List<Size>, block: Block) {
+  spec start = block.number * block_size
+
+  proved require is_rising(nodes) and every node in nodes { node < start }
+  claim is_rising(nodes)
+  claim every node: Size {
+    nodes.has(node) == ((old nodes).has(node) or has_bit(block.bits, node - start))
+  }
+
+  var bits = block.bits
+  spec var from = 0
+  while bits != 0 {
+    invariant 0 <= from <= block_size
+    invariant every k in 0..block_size {
+      has_bit(bits, k) == (k >= from and has_bit(block.bits, k))
+    }
+
+    invariant is_rising(nodes) and every node in nodes { node < start + from }
+    invariant every node: Size {
+      nodes.has(node)
+        == ((old nodes).has(node) or node < start + from and has_bit(block.bits, node - start))
+    }
+
+    bit = masks.first_set_bit(bits)
+    nodes.push(block.number * block_size + bit)
+    bits = masks.clear_first_set_bit(bits)
+    spec from = bit + 1
+  }
+}
+
+fn bit_of(node: Size) -> u64 { u64(1) << (node % block_size) }
+
+fn NodeSet.bits_of(self, number: BlockNumber) -> u64 {
+  claim every node: Size {
+    if node / block_size == number { has_bit(result, node % block_size) == @holds(node) }
+  }
+
+  at = @slot_of(number)
+  if at < @blocks.size and @blocks[at].number == number { @blocks[at].bits } else { 0 }
+}
+
+// Returns where a block is, or where it would go.
+fn NodeSet.slot_of(self, number: BlockNumber) -> Size {
+  // A dense set has every block, and needs no search.
+  if number < @blocks.size and @blocks[number].number == number { return number }
+  @blocks.partition_point(block => block.number < number)
+}
+
+pub spec fn NodeSet.holds(self, node: Int) -> Bool {
+  node >= 0 and any block in @blocks {
+    block.number == node / block_size and has_bit(block.bits, node % block_size)
+  }
+}
+
+pub spec fn is_rising(nodes: [Size]) -> Bool {
+  every j in 0..nodes.size {
+    every i in 0..j { nodes[i] < nodes[j] }
+  }
+}
