@@ -1,0 +1,93 @@
+// An undirected graph, whose edges are the pairs that are known to be comparable.
+
+import ./node_set { NodeSet }
+
+pub type Graph { rows: List<NodeSet> }
+  claim every a: Int, b: Int {
+    if @joins(a, b) { a != b and @joins(b, a) }
+  }
+
+// Says what's wrong with a pair. `pair` is its position in the list that was given.
+pub type BadPair = unknown_node(pair: Size, node: Int) | same_node(pair: Size, node: Int)
+
+BadPair is Shown {
+  fn text(self) -> Text {
+    match self {
+      :unknown_node(pair, node) => "pair {pair} names node {node}, which isn't in the graph"
+      :same_node(pair, node) => "pair {pair} joins node {node} to itself"
+    }
+  }
+}
+
+// Makes a graph of the nodes in `0..node_count`. A pair may be given twice, or either way round.
+pub fn Graph.new(node_count: Size, pairs: [(Int, Int)]) -> Graph fails BadPair {
+  claim succeeds == every (a, b) in pairs { 0 <= a < node_count and 0 <= b < node_count and a != b }
+  claim if succeeds { result.node_count() == node_count }
+  claim if succeeds {
+    every a: Int, b: Int {
+      result.joins(a, b) == (pairs.has((a, b)) or pairs.has((b, a)))
+    }
+  }
+
+  var rows = List.filled(node_count, NodeSet())
+  for at, (a, b) in pairs {
+    invariant rows.size == node_count
+    invariant every (x, y) in pairs[..at] { 0 <= x < node_count and 0 <= y < node_count and x != y }
+    invariant every x: Int, y: Int {
+      row_has(rows, x, y) == (pairs[..at].has((x, y)) or pairs[..at].has((y, x)))
+    }
+
+    if not 0 <= a < node_count { fail :unknown_node(at, a) }
+    if not 0 <= b < node_count { fail :unknown_node(at, b) }
+    if a == b { fail :same_node(at, a) }
+    rows[a].add(b)
+    rows[b].add(a)
+  }
+
+  Graph { rows }
+}
+
+pub fn Graph.node_count(self) -> Size { @rows.size }
+
+// Returns false if either number isn't a node.
+pub fn Graph.has_edge(self, a: Int, b: Int) -> Bool {
+  claim result == @joins(a, b)
+
+  0 <= a < @rows.size and 0 <= b < @rows.size and @rows[a].has(b)
+}
+
+// Returns the graph of the missing edges.
+pub fn Graph.complement(self) -> Graph {
+  spec nodes = @node_count()
+
+  claim result.node_count() == nodes
+  claim every a: Int, b: Int {
+    result.joins(a, b) == (0 <= a < nodes and 0 <= b < nodes and a != b and not @joins(a, b))
+  }
+
+  var rows = List<NodeSet>()
+  for a in 0..@rows.size {
+    invariant rows.size == a
+    invariant every x: Int, y: Int {
+      row_has(rows, x, y) == (0 <= x < a and 0 <= y < nodes and x != y and not @joins(x, y))
+    }
+
+    var row = NodeSet()
+    for b in 0..@rows.size {
+      invariant every y: Int { row.holds(y) == (0 <= y < b and a != y and not @joins(a, y)) }
+
+      if a != b and not @has_edge(a, b) { row.add(b) }
+    }
+
+    rows.push(row)
+  }
+
+  Graph { rows }
+}
+
+// Whether there's an edge between two nodes. Claims use this in place of `has_edge`.
+pub spec fn Graph.joins(self, a: Int, b: Int) -> Bool { row_has(@rows, a, b) }
+
+pub spec fn row_has(rows: [NodeSet], a: Int, b: Int) -> Bool {
+  0 <= a < rows.size and rows[a].holds(b)
+}
