@@ -3,7 +3,8 @@
 
 pub module
 
-import ./core/graph
+import ./core/graph as graphs
 
-pub type Graph = graph.Graph
-pub type BadPair = graph.BadPair
+pub type Graph = graphs.Graph
+pub type BadPair = graphs.BadPair
+pub type Arc = graphs.Arc

@@ -1,5 +1,7 @@
 // An undirected graph, whose edges are the pairs that are known to be comparable.
 
+part chain
+
 import ./node_set { NodeSet }
 
 pub type Graph { rows: List<NodeSet> }
