@@ -4,7 +4,14 @@
 pub module
 
 import ./core/graph as graphs
+import ./core/orientation
 
 pub type Graph = graphs.Graph
 pub type BadPair = graphs.BadPair
 pub type Arc = graphs.Arc
+pub type Order = orientation.Order
+pub type Orientation = orientation.Orientation
+
+// Directs the edges so that two steps always imply a direct edge. If that can't be done, it returns
+// a chain of forced choices that ends on the reverse of its first, which `is_contradiction` checks.
+pub fn orient(graph: Graph) -> Orientation { orientation.orient(graph) }

@@ -58,6 +58,8 @@ pub fn Graph.has_edge(self, a: Int, b: Int) -> Bool {
   0 <= a < @rows.size and 0 <= b < @rows.size and @rows[a].has(b)
 }
 
+internal fn Graph.neighbors(self) -> [NodeSet] { @rows }
+
 // Returns the graph of the missing edges.
 pub fn Graph.complement(self) -> Graph {
   spec nodes = @node_count()

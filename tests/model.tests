@@ -1,0 +1,89 @@
+// The spec's rules in their plainest form, and graphs to try them on. Nothing here calls the
+// package.
+
+import random
+
+pub type Pairs = List<(Int, Int)>
+
+pub fn all_pairs(size: Size) -> Pairs {
+  var pairs: Pairs = []
+  for b in 0..size {
+    for a in 0..b { pairs.push((a, b)) }
+  }
+
+  pairs
+}
+
+// The graph that has an edge for each bit that's set in a number.
+pub fn numbered_graph(size: Size, number: Int) -> Pairs {
+  var pairs: Pairs = []
+  for bit, pair in all_pairs(size) {
+    if (number >> bit) & 1 == 1 { pairs.push(pair) }
+  }
+
+  pairs
+}
+
+pub fn ring(size: Size) -> Pairs { List.filled_by(size, i => (i, (i + 1) % size)) }
+
+pub fn shuffled_nodes(size: Size, edit rng: random.Rng) -> List<Int> {
+  var nodes = List.filled_by(size, i => Int(i))
+  rng.shuffle(edit nodes)
+  nodes
+}
+
+// The pairs that several shuffled lists all put in the same order, so they have an orientation.
+pub fn agreeing_pairs(size: Size, list_count: Size, edit rng: random.Rng) -> Pairs {
+  var pairs = all_pairs(size)
+  first = shuffled_nodes(size, edit rng)
+  for _ in 1..list_count {
+    next = shuffled_nodes(size, edit rng)
+    pairs.retain(((a, b)) => (first[a] < first[b]) == (next[a] < next[b]))
+  }
+
+  pairs
+}
+
+pub fn edge_set(pairs: Pairs) -> Set<(Int, Int)> { Set.of(pairs + pairs.map(((a, b)) => (b, a))) }
+
+pub fn is_transitive_orientation(size: Size, pairs: Pairs, arcs: Pairs) -> Bool {
+  edges = edge_set(pairs)
+  points = Set.of(arcs)
+  if edge_set(arcs) != edges or 2 * arcs.size != edges.size { return false }
+  for (a, b) in arcs {
+    for c in 0..size {
+      if points.has((b, c)) and not points.has((a, c)) { return false }
+    }
+  }
+
+  true
+}
+
+// Each step has to be one whose reverse would make two steps with no direct edge.
+pub fn is_contradiction(pairs: Pairs, chain: Pairs) -> Bool {
+  edges = edge_set(pairs)
+  for at in 1..chain.size {
+    (a, b) = chain[at - 1]
+    (c, d) = chain[at]
+    is_forced =
+      b == d and a != c and not edges.has((a, c)) or a == c and b != d and not edges.has((b, d))
+    if not is_forced { return false }
+  }
+
+  chain.first() is some((a, b)) and chain.last() == (b, a) and chain.all(arc => edges.has(arc))
+}
+
+// Tries every way of directing the edges.
+pub fn can_be_oriented(size: Size, pairs: Pairs) -> Bool {
+  for flips in 0..(1 << pairs.size) {
+    arcs = List.filled_by(pairs.size, i => if (flips >> i) & 1 == 1 {
+      (pairs[i].1, pairs[i].0)
+    } else {
+      pairs[i]
+    })
+
+    if is_transitive_orientation(size, pairs, arcs) { return true }
+  }
+
+  false
+}
