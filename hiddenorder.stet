@@ -14,4 +14,9 @@ pub type Orientation = orientation.Orientation
 
 // Directs the edges so that two steps always imply a direct edge. If that can't be done, it returns
 // a chain of forced choices that ends on the reverse of its first, which `is_contradiction` checks.
-pub fn orient(graph: Graph) -> Orientation { orientation.orient(graph) }
+pub fn orient(graph: Graph) -> Orientation {
+  claim if result is :transitive(order) { order.orients(graph) }
+  claim if result is :contradiction(chain) { graphs.contradicts(graph, chain) }
+
+  orientation.orient(graph)
+}

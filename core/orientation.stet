@@ -5,39 +5,81 @@
 // of three. It never removes an edge, as Golumbic's method does, so each step holds in the whole
 // graph.
 
-import ./graph { Arc, Graph }
+import ./graph { Arc, Graph, contradicts, is_forced, is_transitive_orientation, row_has }
 import ./node_set { NodeSet }
-import ./trail { Trail }
+import ./trail as trails { Trail }
 
 // A direction for each edge of a graph, such that two steps always imply a direct edge.
 pub type Order { later: List<NodeSet> }
+  claim every a: Int, b: Int {
+    if @points(a, b) { b < @later.size }
+  }
 
 pub type Orientation = transitive(Order) | contradiction(List<Arc>)
 
 // Whether an edge points from a to b. Returns false if either number isn't a node.
 pub fn Order.precedes(self, a: Int, b: Int) -> Bool {
+  claim result == @points(a, b)
+
   0 <= a < @later.size and 0 <= b < @later.size and @later[a].has(b)
 }
 
 // Returns each edge once, with its direction, sorted by `from` and then by `to`.
 pub fn Order.arcs(self) -> List<Arc> {
+  claim every arc: Arc { result.has(arc) == @points(arc.from, arc.to) }
+  claim is_sorted_without_repeats(result)
+
   var arcs = List<Arc>()
   for from, row in @later {
-    for to in row.list() { arcs.push(Arc { from, to }) }
+    invariant every arc: Arc {
+      arcs.has(arc) == (arc.from < from and @points(arc.from, arc.to))
+    }
+
+    invariant is_sorted_without_repeats(arcs)
+
+    targets = row.list()
+    for at, to in targets {
+      invariant every arc: Arc {
+        arcs.has(arc)
+          == (@points(arc.from, arc.to)
+            and (arc.from < from
+              or arc.from == from and (at == targets.size or arc.to < targets[at])))
+      }
+
+      invariant is_sorted_without_repeats(arcs)
+
+      arcs.push(Arc { from, to })
+    }
   }
 
   arcs
 }
 
 pub fn orient(graph: Graph) -> Orientation {
+  claim if result is :transitive(order) { order.orients(graph) }
+  claim if result is :contradiction(chain) { contradicts(graph, chain) }
+
   rows = graph.neighbors()
   var search = Search { trail: Trail(), unused_from: rows, unused_into: rows }
   for from, row in rows {
-    for to in row.list() {
+    invariant search.is_at_rest(graph) and search.trail.has_reached(graph, from)
+
+    targets = row.list()
+    for at, to in targets {
+      invariant search.is_at_rest(graph) and search.trail.has_reached(graph, from)
+      invariant every i in 0..at { search.trail.directs(from, targets[i]) }
+
       arc = Arc { from, to }
+      prove graph.joins(from, to)
       if search.has_taken(arc) or search.has_taken(arc.reversed()) { continue }
       if search.choose(graph, arc) is some(chain) { return :contradiction(chain) }
     }
+  }
+
+  proof trails.is_settled_at_end(search.trail, graph)
+  proof trails.is_transitive(search.trail, graph)
+  prove every a: Int, b: Int {
+    row_has(search.unused_into, a, b) == search.trail.points(a, b)
   }
 
   // The edges that don't point into a node now all point out of it.
@@ -50,7 +92,14 @@ type Search { trail: Trail, unused_from: List<NodeSet>, unused_into: List<NodeSe
 
 fn Search.has_taken(self, arc: Arc) -> Bool { not @unused_from[arc.from].has(arc.to) }
 
-fn Search.add(edit self, arc: Arc, cause: Size) {
+fn Search.add(edit self, graph: Graph, arc: Arc, cause: Size) {
+  proved require @matches(graph) and graph.joins(arc.from, arc.to)
+  claim @matches(graph)
+  claim @trail.arcs == old @trail.arcs + [arc] and @trail.causes == old @trail.causes + [cause]
+  claim every a: Int, b: Int {
+    @trail.points(a, b) == ((old @trail).points(a, b) or a == arc.from and b == arc.to)
+  }
+
   @trail.push(arc, cause)
   @unused_from[arc.from].remove(arc.to)
   @unused_into[arc.to].remove(arc.from)
@@ -58,25 +107,116 @@ fn Search.add(edit self, arc: Arc, cause: Size) {
 
 // Takes an arc and all that it forces, breadth first. Returns a contradiction if there is one.
 fn Search.choose(edit self, graph: Graph, choice: Arc) -> List<Arc>? {
+  spec before = old @trail
+  spec start = before.arcs.size
+
+  proved require @is_at_rest(graph) and @trail.has_reached(graph, choice.from)
+  proved require graph.joins(choice.from, choice.to) and not @trail.directs(choice.from, choice.to)
+  claim if result is some(chain) { contradicts(graph, chain) }
+  claim if result is none {
+    @is_at_rest(graph) and @trail.has_reached(graph, choice.from)
+  }
+
+  claim @trail.points(choice.from, choice.to)
+  claim every a: Int, b: Int {
+    if before.points(a, b) { @trail.points(a, b) }
+  }
+
   var at = @trail.arcs.size
-  @add(choice, cause: at)
+  @add(graph, choice, cause: at)
   while at < @trail.arcs.size {
+    invariant @matches(graph) and @trail.is_justified(graph)
+    invariant @trail.follows_choice(before, choice)
+    invariant at >= start and @trail.has_followed(graph, at)
+
     opposite = @trail.arcs[at].reversed()
     if @has_taken(opposite) {
       end = @trail.arcs.find(opposite) else panic("each arc that was taken is on the trail")
-      return @trail.chain_between(at, end)
+      proof trails.is_new_edge(@trail, before, graph, choice, at)
+      prove end >= start
+      return @trail.chain_between(at, end, proof_only(graph), proof_only(start))
     }
 
     @add_forced_by(graph, at)
     at += 1
   }
 
+  proof trails.keeps_order(@trail, before, graph, choice)
   none
 }
 
 fn Search.add_forced_by(edit self, graph: Graph, cause: Size) {
+  spec before = old @trail
+
+  proved require @matches(graph) and @trail.is_justified(graph) and cause < @trail.arcs.size
+  claim @matches(graph) and @trail.is_justified(graph) and @trail.adds_to(before, cause)
+  claim every forced: Arc {
+    if is_forced(graph, before.arcs[cause], forced) { @trail.points(forced.from, forced.to) }
+  }
+
   rows = graph.neighbors()
   arc = @trail.arcs[cause]
-  for to in @unused_from[arc.from].outside(rows[arc.to]) { @add(Arc { ..arc, to }, cause) }
-  for from in @unused_into[arc.to].outside(rows[arc.from]) { @add(Arc { ..arc, from }, cause) }
+  prove @trail.points(arc.from, arc.to)
+  targets = @unused_from[arc.from].outside(rows[arc.to])
+  for at, to in targets {
+    invariant @matches(graph) and @trail.is_justified(graph) and @trail.adds_to(before, cause)
+    invariant every i in 0..at { @trail.points(arc.from, targets[i]) }
+
+    prove is_forced(graph, arc, Arc { ..arc, to })
+    @add(graph, Arc { ..arc, to }, cause)
+  }
+
+  spec middle = @trail
+  prove every to: Int {
+    if is_forced(graph, arc, Arc { ..arc, to }) { middle.points(arc.from, to) }
+  }
+
+  sources = @unused_into[arc.to].outside(rows[arc.from])
+  for at, from in sources {
+    invariant @matches(graph) and @trail.is_justified(graph) and @trail.adds_to(before, cause)
+    invariant every a: Int, b: Int {
+      if middle.points(a, b) { @trail.points(a, b) }
+    }
+
+    invariant every i in 0..at { @trail.points(sources[i], arc.to) }
+
+    prove is_forced(graph, arc, Arc { ..arc, from })
+    @add(graph, Arc { ..arc, from }, cause)
+  }
+}
+
+// The claims are written in these terms.
+
+pub spec fn Order.points(self, a: Int, b: Int) -> Bool { row_has(@later, a, b) }
+
+pub spec fn Order.orients(self, graph: Graph) -> Bool {
+  is_transitive_orientation(graph, (a, b) => @points(a, b))
+}
+
+pub spec fn is_sorted_without_repeats(arcs: [Arc]) -> Bool {
+  every j in 0..arcs.size {
+    every i in 0..j {
+      arcs[i].from < arcs[j].from or arcs[i].from == arcs[j].from and arcs[i].to < arcs[j].to
+    }
+  }
+}
+
+// The sets of unused arcs agree with the trail.
+spec fn Search.matches(self, graph: Graph) -> Bool {
+  @unused_from.size == graph.node_count()
+    and @unused_into.size == graph.node_count()
+    and (every a: Int, b: Int {
+      row_has(@unused_from, a, b) == (graph.joins(a, b) and not @trail.points(a, b))
+    })
+    and every a: Int, b: Int {
+      row_has(@unused_into, b, a) == (graph.joins(a, b) and not @trail.points(a, b))
+    }
+}
+
+// What holds between one free choice and the next.
+spec fn Search.is_at_rest(self, graph: Graph) -> Bool {
+  @matches(graph)
+    and @trail.is_justified(graph)
+    and @trail.chose_in_order()
+    and @trail.has_followed(graph, @trail.arcs.size)
 }

@@ -1,0 +1,49 @@
+// Why a choice never disturbs the ones before it. Forcing works both ways, so if it led to an edge
+// that already had a direction, that edge would have led to it.
+
+part of trail
+
+pub proof fn is_new_edge(trail: Trail, before: Trail, graph: Graph, choice: Arc, at: Int) {
+  require trail.is_justified(graph), trail.follows_choice(before, choice)
+  require before.has_followed(graph, before.arcs.size), not before.directs(choice.from, choice.to)
+  require before.arcs.size <= at < trail.arcs.size
+  decreases at
+
+  claim not before.directs(trail.arcs[at].from, trail.arcs[at].to)
+
+  if at > before.arcs.size {
+    spec arc = trail.arcs[at]
+    spec cause = trail.arcs[trail.causes[at]]
+    is_new_edge(trail, before, graph, choice, trail.causes[at])
+    prove is_forced(graph, arc, cause) and is_forced(graph, arc.reversed(), cause.reversed())
+  }
+}
+
+pub proof fn keeps_order(trail: Trail, before: Trail, graph: Graph, choice: Arc) {
+  require trail.is_justified(graph), trail.follows_choice(before, choice)
+  require before.has_followed(graph, before.arcs.size), not before.directs(choice.from, choice.to)
+  require before.chose_in_order(), before.has_reached(graph, choice.from)
+
+  claim trail.chose_in_order() and trail.has_reached(graph, choice.from)
+
+  prove every at in before.arcs.size..trail.arcs.size {
+    choice.from <= trail.arcs[at].from and choice.from <= trail.arcs[at].to
+  } by {
+    is_new_edge(trail, before, graph, choice, at)
+  }
+}
+
+pub proof fn is_settled_at_end(trail: Trail, graph: Graph) {
+  require trail.is_justified(graph), trail.has_followed(graph, trail.arcs.size)
+  require trail.has_reached(graph, graph.node_count())
+
+  claim trail.is_settled(graph)
+
+  prove every a: Int, b: Int { graph.joins(a, b) == trail.directs(a, b) }
+  prove every a: Int, b: Int { not (trail.points(a, b) and trail.points(b, a)) }
+  prove every a: Int, b: Int, c: Int {
+    if trail.points(a, b) and trail.points(b, c) { graph.joins(a, c) }
+  } by {
+    prove graph.joins(a, c) or is_forced(graph, Arc { from: a, to: b }, Arc { from: c, to: b })
+  }
+}
