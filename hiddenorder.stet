@@ -3,6 +3,9 @@
 
 pub module
 
+must not panic
+must terminate
+
 import ./core/graph as graphs
 import ./core/orientation
 

@@ -5,7 +5,10 @@ import masks
 
 const block_size = 64
 
-type BlockNumber = Int where 0 <= it <= (1 << 56) / block_size  // The largest Size is 2^56.
+// A node is a position in a list, so it's below the largest Size.
+const node_limit = 1 << 56
+
+type BlockNumber = Int where 0 <= it < node_limit / block_size
 type Block { number: BlockNumber, bits: u64 }
 
 pub type NodeSet { blocks: List<Block> }
@@ -26,6 +29,7 @@ pub fn NodeSet.has(self, node: Size) -> Bool {
 }
 
 pub fn NodeSet.add(edit self, node: Size) {
+  require node < node_limit
   claim every other: Int { @holds(other) == ((old self).holds(other) or other == node) }
 
   number = node / block_size
@@ -119,7 +123,7 @@ fn push_members(edit nodes: List<Size>, block: Block) {
 
 fn bit_of(node: Size) -> u64 { u64(1) << (node % block_size) }
 
-fn NodeSet.bits_of(self, number: BlockNumber) -> u64 {
+fn NodeSet.bits_of(self, number: Size) -> u64 {
   claim every node: Size {
     if node / block_size == number { has_bit(result, node % block_size) == @holds(node) }
   }
@@ -129,7 +133,7 @@ fn NodeSet.bits_of(self, number: BlockNumber) -> u64 {
 }
 
 // Returns where a block is, or where it would go.
-fn NodeSet.slot_of(self, number: BlockNumber) -> Size {
+fn NodeSet.slot_of(self, number: Size) -> Size {
   // A dense set has every block, and needs no search.
   if number < @blocks.size and @blocks[number].number == number { return number }
   @blocks.partition_point(block => block.number < number)

@@ -90,10 +90,15 @@ pub fn orient(graph: Graph) -> Orientation {
 // These shrink as the search goes, so a node with many edges isn't scanned again for each of them.
 type Search { trail: Trail, unused_from: List<NodeSet>, unused_into: List<NodeSet> }
 
-fn Search.has_taken(self, arc: Arc) -> Bool { not @unused_from[arc.from].has(arc.to) }
+fn Search.has_taken(self, arc: Arc) -> Bool {
+  require 0 <= arc.from < @unused_from.size, 0 <= arc.to < @unused_from.size
+
+  not @unused_from[arc.from].has(arc.to)
+}
 
 fn Search.add(edit self, graph: Graph, arc: Arc, cause: Size) {
   proved require @matches(graph) and graph.joins(arc.from, arc.to)
+  proved require not @trail.points(arc.from, arc.to)
   claim @matches(graph)
   claim @trail.arcs == old @trail.arcs + [arc] and @trail.causes == old @trail.causes + [cause]
   claim every a: Int, b: Int {
@@ -125,10 +130,12 @@ fn Search.choose(edit self, graph: Graph, choice: Arc) -> List<Arc>? {
   var at = @trail.arcs.size
   @add(graph, choice, cause: at)
   while at < @trail.arcs.size {
+    decreases graph.node_count() * graph.node_count() - at
     invariant @matches(graph) and @trail.is_justified(graph)
     invariant @trail.follows_choice(before, choice)
     invariant at >= start and @trail.has_followed(graph, at)
 
+    proof trails.has_limited_size(@trail, graph)
     opposite = @trail.arcs[at].reversed()
     if @has_taken(opposite) {
       end = @trail.arcs.find(opposite) else panic("each arc that was taken is on the trail")
@@ -160,7 +167,7 @@ fn Search.add_forced_by(edit self, graph: Graph, cause: Size) {
   targets = @unused_from[arc.from].outside(rows[arc.to])
   for at, to in targets {
     invariant @matches(graph) and @trail.is_justified(graph) and @trail.adds_to(before, cause)
-    invariant every i in 0..at { @trail.points(arc.from, targets[i]) }
+    invariant every i in 0..targets.size { @trail.points(arc.from, targets[i]) == (i < at) }
 
     prove is_forced(graph, arc, Arc { ..arc, to })
     @add(graph, Arc { ..arc, to }, cause)
@@ -178,7 +185,7 @@ fn Search.add_forced_by(edit self, graph: Graph, cause: Size) {
       if middle.points(a, b) { @trail.points(a, b) }
     }
 
-    invariant every i in 0..at { @trail.points(sources[i], arc.to) }
+    invariant every i in 0..sources.size { @trail.points(sources[i], arc.to) == (i < at) }
 
     prove is_forced(graph, arc, Arc { ..arc, from })
     @add(graph, Arc { ..arc, from }, cause)
@@ -201,9 +208,10 @@ pub spec fn is_sorted_without_repeats(arcs: [Arc]) -> Bool {
   }
 }
 
-// The sets of unused arcs agree with the trail.
+// The sets of unused arcs agree with the trail, which has no arc twice.
 spec fn Search.matches(self, graph: Graph) -> Bool {
-  @unused_from.size == graph.node_count()
+  @trail.arcs.all_distinct(arc => arc)
+    and @unused_from.size == graph.node_count()
     and @unused_into.size == graph.node_count()
     and (every a: Int, b: Int {
       row_has(@unused_from, a, b) == (graph.joins(a, b) and not @trail.points(a, b))

@@ -1,6 +1,6 @@
 // The arcs that a search has taken, and why it took each one.
 
-part proofs/no_cycles, proofs/new_edges
+part proofs/no_cycles, proofs/new_edges, proofs/size
 
 import ./graph { Arc, Graph, is_chain, is_forced }
 
