@@ -7,6 +7,7 @@ must not panic
 must terminate
 
 import ./core/graph as graphs
+import ./core/orderings
 import ./core/orientation
 
 pub type Graph = graphs.Graph
@@ -14,6 +15,13 @@ pub type BadPair = graphs.BadPair
 pub type Arc = graphs.Arc
 pub type Order = orientation.Order
 pub type Orientation = orientation.Orientation
+pub type Orderings = orderings.Orderings
+
+// The chain in `order_only` is about the missing edges, so check it against `graph.complement()`.
+pub type Finding =
+  | two_orderings(order: Order, lists: Orderings)
+  | order_only(order: Order, chain: List<Arc>)
+  | contradiction(chain: List<Arc>)
 
 // Directs the edges so that two steps always imply a direct edge. If that can't be done, it returns
 // a chain of forced choices that ends on the reverse of its first, which `is_contradiction` checks.
@@ -22,4 +30,18 @@ pub fn orient(graph: Graph) -> Orientation {
   claim if result is :contradiction(chain) { graphs.contradicts(graph, chain) }
 
   orientation.orient(graph)
+}
+
+// Orients the graph, and finds two lists whose agreements reproduce that order, if any exist. It
+// directs every missing edge too, so its memory grows with the square of the number of nodes.
+pub fn find_orderings(graph: Graph) -> Finding {
+  order = match take orient(graph) {
+    :transitive(found) => found
+    :contradiction(chain) => return :contradiction(chain)
+  }
+
+  match take orient(graph.complement()) {
+    :transitive(missing) => :two_orderings(order, orderings.combine(graph, order, missing))
+    :contradiction(chain) => :order_only(order, chain)
+  }
 }

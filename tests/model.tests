@@ -24,6 +24,21 @@ pub fn numbered_graph(size: Size, number: Int) -> Pairs {
   pairs
 }
 
+// The opposite of `numbered_graph`.
+pub fn number_of(size: Size, pairs: Pairs) -> Int {
+  var number = 0
+  for bit, pair in all_pairs(size) {
+    if pairs.has(pair) { number += 1 << bit }
+  }
+
+  number
+}
+
+pub fn missing_pairs(size: Size, pairs: Pairs) -> Pairs {
+  edges = edge_set(pairs)
+  all_pairs(size).filter(pair => not edges.has(pair))
+}
+
 pub fn ring(size: Size) -> Pairs { List.filled_by(size, i => (i, (i + 1) % size)) }
 
 pub fn shuffled_nodes(size: Size, edit rng: random.Rng) -> List<Int> {
@@ -86,4 +101,26 @@ pub fn can_be_oriented(size: Size, pairs: Pairs) -> Bool {
   }
 
   false
+}
+
+pub fn all_orderings(size: Size) -> List<List<Int>> {
+  var lists: List<List<Int>> = [[]]
+  for node in 0..size {
+    lists = lists.flat_map(list => List.filled_by(node + 1, at => list[..at] + [node] + list[at..]))
+  }
+
+  lists
+}
+
+// Each pair whose first node precedes its second in both lists, sorted.
+pub fn agreements(first: [Int], second: [Int]) -> Pairs {
+  var pairs: Pairs = []
+  for at, a in second {
+    later = Set.of(first[(first.find(a) else panic("both lists have every node")) + 1..])
+    for b in second[at + 1..] {
+      if later.has(b) { pairs.push((a, b)) }
+    }
+  }
+
+  pairs.sorted()
 }
