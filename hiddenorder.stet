@@ -28,6 +28,9 @@ pub type Finding =
 pub fn orient(graph: Graph) -> Orientation {
   claim if result is :transitive(order) { order.orients(graph) }
   claim if result is :contradiction(chain) { graphs.contradicts(graph, chain) }
+  claim if graphs.can_be_oriented(graph) { result is :transitive(_) } by {
+    if result is :contradiction(chain) { graphs.rules_out_arcs(graph, chain) }
+  }
 
   orientation.orient(graph)
 }
@@ -35,13 +38,31 @@ pub fn orient(graph: Graph) -> Orientation {
 // Orients the graph, and finds two lists whose agreements reproduce that order, if any exist. It
 // directs every missing edge too, so its memory grows with the square of the number of nodes.
 pub fn find_orderings(graph: Graph) -> Finding {
-  order = match take orient(graph) {
-    :transitive(found) => found
-    :contradiction(chain) => return :contradiction(chain)
+  claim if result is :two_orderings(order, lists) {
+    order.orients(graph) and lists.first.size == graph.node_count() and lists.reproduce(order)
   }
 
-  match take orient(graph.complement()) {
+  claim if result is :order_only(order, chain) {
+    order.orients(graph) and graphs.contradicts(graph.complement(), chain)
+  }
+
+  claim if result is :contradiction(chain) { graphs.contradicts(graph, chain) }
+  claim if orderings.has_two_lists(graph) { result is :two_orderings(_, _) }
+
+  order = match take orient(graph) {
+    :transitive(found) => found
+    :contradiction(chain) => {
+      proof orderings.edges_rule_out_lists(graph, chain)
+      return :contradiction(chain)
+    }
+  }
+
+  complement = graph.complement()
+  match take orient(complement) {
     :transitive(missing) => :two_orderings(order, orderings.combine(graph, order, missing))
-    :contradiction(chain) => :order_only(order, chain)
+    :contradiction(chain) => {
+      proof orderings.missing_edges_rule_out_lists(graph, complement, chain)
+      :order_only(order, chain)
+    }
   }
 }

@@ -69,6 +69,24 @@ pub spec fn is_transitive_orientation(graph: Graph, points: fn(Int, Int) -> Bool
     }
 }
 
+pub spec fn can_be_oriented(graph: Graph) -> Bool {
+  any arcs: List<Arc> {
+    is_transitive_orientation(graph, (from, to) => arcs.has(Arc { from, to }))
+  }
+}
+
+pub proof fn rules_out_arcs(graph: Graph, chain: [Arc]) {
+  require contradicts(graph, chain)
+
+  claim not can_be_oriented(graph)
+
+  prove every arcs: List<Arc> {
+    not is_transitive_orientation(graph, (from, to) => arcs.has(Arc { from, to }))
+  } by {
+    rules_out_orientation(graph, chain, (from, to) => arcs.has(Arc { from, to }))
+  }
+}
+
 // A contradiction rules out every way of directing the edges.
 pub proof fn rules_out_orientation(graph: Graph, chain: [Arc], points: fn(Int, Int) -> Bool) {
   require contradicts(graph, chain)

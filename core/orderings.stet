@@ -1,17 +1,76 @@
 // Turns two orientations, of a graph's edges and of its missing edges, into two orderings.
 
-import ./graph { Graph }
+part proofs/two_lists
+
+import ./graph { Arc, Graph, contradicts, is_transitive_orientation, rules_out_orientation }
 import ./orientation { Order }
 
 // Two lists of all the nodes. One node precedes another in both exactly when an edge points that
 // way.
 pub type Orderings { pub readonly first: List<Int>, pub readonly second: List<Int> }
+  claim lists_each_node(@first, @first.size) and lists_each_node(@second, @first.size)
 
 // Between them, the two orders direct every pair, and they never close a cycle. That's still so if
 // `missing` is reversed. So each way gives a list, and the lists differ on just the missing edges.
 pub fn combine(graph: Graph, order: Order, missing: Order) -> Orderings {
-  var first = List.filled_by(graph.node_count(), node => Int(node)), second = first
-  first.sort_with((a, b) => order.precedes(a, b) or missing.precedes(a, b))
-  second.sort_with((a, b) => order.precedes(a, b) or missing.precedes(b, a))
+  proved require order.orients(graph) and orients_missing(missing, graph)
+  claim result.first.size == graph.node_count() and result.reproduce(order)
+
+  count = graph.node_count()
+  proof union_ranks(graph, order, missing)
+  first = ranked(count, (a, b) => order.precedes(a, b) or missing.precedes(a, b))
+  second = ranked(count, (a, b) => order.precedes(a, b) or missing.precedes(b, a))
   Orderings { first, second }
+}
+
+fn ranked(count: Size, is_before: pure fn(Int, Int) -> Bool) -> List<Int> {
+  proved require is_ranking(count, is_before)
+  claim lists_each_node(result, count)
+  claim every a: Int, b: Int {
+    comes_before(result, a, b) == (0 <= a < count and 0 <= b < count and is_before(a, b))
+  }
+
+  var nodes = List.filled_by(count, node => Int(node))
+  prove lists_each_node(nodes, count)
+  prove is_strict_weak_order(nodes, is_before)
+  nodes.sort_with(is_before)
+  prove lists_each_node(nodes, count)
+  prove every j in 0..count {
+    every i in 0..j { is_before(nodes[i], nodes[j]) }
+  }
+
+  nodes
+}
+
+// The claims are written in these terms.
+
+pub spec fn lists_each_node(list: [Int], count: Int) -> Bool {
+  list.size == count
+    and list.all_distinct(node => node)
+    and every node: Int { list.has(node) == (0 <= node < count) }
+}
+
+pub spec fn comes_before(list: [Int], a: Int, b: Int) -> Bool {
+  list.find(a) is some(i) and list.find(b) is some(j) and i < j
+}
+
+pub spec fn agree(first: [Int], second: [Int], a: Int, b: Int) -> Bool {
+  comes_before(first, a, b) and comes_before(second, a, b)
+}
+
+pub spec fn Orderings.reproduce(self, order: Order) -> Bool {
+  every a: Int, b: Int { order.points(a, b) == agree(@first, @second, a, b) }
+}
+
+// Two lists of all the nodes agree on just the pairs that are the graph's edges.
+pub spec fn lists_give(graph: Graph, first: [Int], second: [Int]) -> Bool {
+  lists_each_node(first, graph.node_count())
+    and lists_each_node(second, graph.node_count())
+    and every a: Int, b: Int {
+      graph.joins(a, b) == (agree(first, second, a, b) or agree(first, second, b, a))
+    }
+}
+
+pub spec fn has_two_lists(graph: Graph) -> Bool {
+  any first: List<Int>, second: List<Int> { lists_give(graph, first, second) }
 }
