@@ -16,6 +16,7 @@ pub type Arc = graphs.Arc
 pub type Order = orientation.Order
 pub type Orientation = orientation.Orientation
 pub type Orderings = orderings.Orderings
+pub type Point = orderings.Point
 
 // The chain in `order_only` is about the missing edges, so check it against `graph.complement()`.
 pub type Finding =

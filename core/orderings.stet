@@ -10,6 +10,26 @@ import ./orientation { Order }
 pub type Orderings { pub readonly first: List<Int>, pub readonly second: List<Int> }
   claim lists_each_node(@first, @first.size) and lists_each_node(@second, @first.size)
 
+// A node's positions in the first list and the second, counting from 0.
+pub data Point { x: Size, y: Size }
+
+// Returns a point for each node, by its number. An edge points from one node to another exactly
+// when the other's x and y are both larger.
+pub fn Orderings.coordinates(self) -> List<Point> {
+  claim result.size == @first.size
+  claim every node, point in result {
+    @first.find(node) == point.x and @second.find(node) == point.y
+  }
+
+  claim every a, p in result {
+    every b, q in result { (p.x < q.x and p.y < q.y) == agree(@first, @second, a, b) }
+  }
+
+  xs = positions(@first)
+  ys = positions(@second)
+  List.filled_by(@first.size, node => Point { x: xs[node], y: ys[node] })
+}
+
 // Between them, the two orders direct every pair, and they never close a cycle. That's still so if
 // `missing` is reversed. So each way gives a list, and the lists differ on just the missing edges.
 pub fn combine(graph: Graph, order: Order, missing: Order) -> Orderings {
@@ -40,6 +60,21 @@ fn ranked(count: Size, is_before: pure fn(Int, Int) -> Bool) -> List<Int> {
   }
 
   nodes
+}
+
+fn positions(list: [Int]) -> List<Size> {
+  proved require lists_each_node(list, list.size)
+  claim result.size == list.size
+  claim every node, at in result { list.find(node) == at }
+
+  var found = List.filled(list.size, Size(0))
+  for at, node in list {
+    invariant found.size == list.size and every i in 0..at { found[list[i]] == i }
+
+    found[node] = at
+  }
+
+  found
 }
 
 // The claims are written in these terms.

@@ -15,6 +15,13 @@ fn outcome(size: Size, pairs: Pairs) -> Outcome {
       expect model.is_transitive_orientation(size, pairs, as_pairs(order.arcs()))
       expect lists.first.sorted() == nodes and lists.second.sorted() == nodes
       expect model.agreements(lists.first, lists.second) == as_pairs(order.arcs())
+      points = lists.coordinates()
+      expect points.size == size
+      for a, p in points {
+        expect lists.first[p.x] == a and lists.second[p.y] == a
+        for b, q in points { expect order.precedes(a, b) == (p.x < q.x and p.y < q.y) }
+      }
+
       :two_orderings
     }
     :order_only(order, chain) => {
