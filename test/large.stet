@@ -1,0 +1,88 @@
+// Times the package on large graphs of several shapes, and checks each answer's kind and size.
+// Pass a whole number to make each graph that many times larger.
+
+import hiddenorder { Graph }
+import random
+
+type Pairs = List<(Int, Int)>
+
+fn main() {
+  scale = match Env.args() {
+    [] => 1
+    [arg] if arg.to_int() is some(n) and n >= 1 => n
+    else => panic("the only argument is a scale of 1 or more")
+  }
+
+  var rng = random.new(1)
+  sparse = shuffled(100_000 * scale, edit rng)
+  time_order("one thing holds the rest", sparse.size, nested(sparse, width: sparse.size))
+  time_order("nested folders", sparse.size, nested(sparse, width: 10))
+  time_odd_ring(sparse.size + 1)
+
+  dense = shuffled(1_000 * scale, edit rng)
+  time_lists("nested folders", dense.size, nested(dense, width: 10))
+  time_lists("random points", dense.size, rising_pairs(dense))
+  time_lists("a full ranking", dense.size, rising_pairs(dense.sorted()))
+}
+
+fn shuffled(size: Size, edit rng: random.Rng) -> List<Int> {
+  var nodes = List.filled_by(size, node => Int(node))
+  rng.shuffle(edit nodes)
+  nodes
+}
+
+// Pairs each node of a tree with all those above it.
+fn nested(nodes: [Int], width: Size) -> Pairs {
+  var pairs: Pairs = []
+  for at, node in nodes {
+    var above = at
+    while above > 0 {
+      above = (above - 1) / width
+      pairs.push((node, nodes[above]))
+    }
+  }
+
+  pairs
+}
+
+fn rising_pairs(heights: [Int]) -> Pairs {
+  var pairs: Pairs = []
+  for b, height in heights {
+    for a in 0..b {
+      if heights[a] < height { pairs.push((a, b)) }
+    }
+  }
+
+  pairs
+}
+
+fn time_order(shape: Str, size: Size, pairs: Pairs) {
+  start = Clock.monotonic()
+  :transitive(order) = hiddenorder.orient(Graph.new(size, pairs)) else panic("no order was found")
+  report("orient", shape, size, pairs, start)
+  if order.arcs().size != pairs.size { panic("an edge was lost or invented") }
+}
+
+fn time_odd_ring(size: Size) {
+  pairs = List.filled_by(size, node => (Int(node), (node + 1) % size))
+  start = Clock.monotonic()
+  graph = Graph.new(size, pairs)
+  :contradiction(chain) = hiddenorder.orient(graph) else panic("an odd ring was oriented")
+  report("orient", "an odd ring", size, pairs, start)
+  if chain.size != size + 1 or not graph.is_contradiction(chain) { panic("the chain is wrong") }
+}
+
+fn time_lists(shape: Str, size: Size, pairs: Pairs) {
+  start = Clock.monotonic()
+  finding = hiddenorder.find_orderings(Graph.new(size, pairs))
+  :two_orderings(_, lists) = finding else panic("no lists were found")
+  report("find_orderings", shape, size, pairs, start)
+  agreements =
+    rising_pairs(lists.coordinates().sorted_by(point => point.x).map(point => Int(point.y)))
+  if agreements.size != pairs.size { panic("the lists agree on the wrong number of pairs") }
+}
+
+fn report(call: Str, shape: Str, size: Size, pairs: Pairs, start: MonotonicTime) {
+  elapsed = Clock.monotonic() - start
+  Console.print("{call}, {shape}: {size} nodes and {pairs.size} pairs in {elapsed.ms()} ms")
+}
