@@ -33,7 +33,6 @@ pub fn Graph.new(node_count: Size, pairs: [(Int, Int)]) -> Graph fails BadPair {
 
   var rows = List.filled(node_count, NodeSet())
   for at, (a, b) in pairs {
-    invariant rows.size == node_count
     invariant every (x, y) in pairs[..at] { 0 <= x < node_count and 0 <= y < node_count and x != y }
     invariant every x: Int, y: Int {
       row_has(rows, x, y) == (pairs[..at].has((x, y)) or pairs[..at].has((y, x)))

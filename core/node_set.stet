@@ -68,23 +68,8 @@ pub fn NodeSet.outside(self, other: NodeSet) -> List<Size> {
   claim is_rising(result)
 
   var nodes = List<Size>()
-  for at, block in @blocks {
-    invariant is_rising(nodes)
-    invariant at == @blocks.size or every node in nodes { node < @blocks[at].number * block_size }
-    invariant every node: Size {
-      nodes.has(node)
-        == (@holds(node)
-          and not other.holds(node)
-          and (at == @blocks.size or node < @blocks[at].number * block_size))
-    }
-
+  for block in @blocks {
     bits = block.bits & ~other.bits_of(block.number)
-    prove every node: Size {
-      if node / block_size == block.number {
-        has_bit(bits, node % block_size) == (@holds(node) and not other.holds(node))
-      }
-    }
-
     push_members(edit nodes, Block { ..block, bits })
   }
 
@@ -103,7 +88,6 @@ fn push_members(edit nodes: List<Size>, block: Block) {
   var bits = block.bits
   spec var from = 0
   while bits != 0 {
-    invariant 0 <= from <= block_size
     invariant every k in 0..block_size {
       has_bit(bits, k) == (k >= from and has_bit(block.bits, k))
     }

@@ -35,8 +35,6 @@ pub fn Order.arcs(self) -> List<Arc> {
       arcs.has(arc) == (arc.from < from and @points(arc.from, arc.to))
     }
 
-    invariant is_sorted_without_repeats(arcs)
-
     targets = row.list()
     for at, to in targets {
       invariant every arc: Arc {
@@ -45,8 +43,6 @@ pub fn Order.arcs(self) -> List<Arc> {
             and (arc.from < from
               or arc.from == from and (at == targets.size or arc.to < targets[at])))
       }
-
-      invariant is_sorted_without_repeats(arcs)
 
       arcs.push(Arc { from, to })
     }
@@ -62,8 +58,6 @@ pub fn orient(graph: Graph) -> Orientation {
   rows = graph.neighbors()
   var search = Search { trail: Trail(), unused_from: rows, unused_into: rows }
   for from, row in rows {
-    invariant search.is_at_rest(graph) and search.trail.has_reached(graph, from)
-
     targets = row.list()
     for at, to in targets {
       invariant search.is_at_rest(graph) and search.trail.has_reached(graph, from)
@@ -76,6 +70,7 @@ pub fn orient(graph: Graph) -> Orientation {
     }
   }
 
+  // Every edge now has one direction, and the order of the choices rules out a cycle.
   proof trails.is_settled_at_end(search.trail, graph)
   proof trails.is_transitive(search.trail, graph)
   prove every a: Int, b: Int {
@@ -181,10 +176,6 @@ fn Search.add_forced_by(edit self, graph: Graph, cause: Size) {
   sources = @unused_into[arc.to].outside(rows[arc.from])
   for at, from in sources {
     invariant @matches(graph) and @trail.is_justified(graph) and @trail.adds_to(before, cause)
-    invariant every a: Int, b: Int {
-      if middle.points(a, b) { @trail.points(a, b) }
-    }
-
     invariant every i in 0..sources.size { @trail.points(sources[i], arc.to) == (i < at) }
 
     prove is_forced(graph, arc, Arc { ..arc, from })

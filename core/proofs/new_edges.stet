@@ -11,12 +11,7 @@ pub proof fn is_new_edge(trail: Trail, before: Trail, graph: Graph, choice: Arc,
 
   claim not before.directs(trail.arcs[at].from, trail.arcs[at].to)
 
-  if at > before.arcs.size {
-    spec arc = trail.arcs[at]
-    spec cause = trail.arcs[trail.causes[at]]
-    is_new_edge(trail, before, graph, choice, trail.causes[at])
-    prove is_forced(graph, arc, cause) and is_forced(graph, arc.reversed(), cause.reversed())
-  }
+  if at > before.arcs.size { is_new_edge(trail, before, graph, choice, trail.causes[at]) }
 }
 
 pub proof fn keeps_order(trail: Trail, before: Trail, graph: Graph, choice: Arc) {
@@ -38,12 +33,4 @@ pub proof fn is_settled_at_end(trail: Trail, graph: Graph) {
   require trail.has_reached(graph, graph.node_count())
 
   claim trail.is_settled(graph)
-
-  prove every a: Int, b: Int { graph.joins(a, b) == trail.directs(a, b) }
-  prove every a: Int, b: Int { not (trail.points(a, b) and trail.points(b, a)) }
-  prove every a: Int, b: Int, c: Int {
-    if trail.points(a, b) and trail.points(b, c) { graph.joins(a, c) }
-  } by {
-    prove graph.joins(a, c) or is_forced(graph, Arc { from: a, to: b }, Arc { from: c, to: b })
-  }
 }

@@ -41,15 +41,7 @@ proof fn choice_closes_cycle(trail: Trail, graph: Graph, at: Int, corner: Int) {
 
   claim closes_cycle(trail, choice_behind(trail, at), corner)
 
-  if trail.causes[at] < at {
-    spec cause = trail.arcs[trail.causes[at]]
-    spec arc = trail.arcs[at]
-    prove trail.points(cause.from, cause.to) and trail.points(arc.from, arc.to)
-    prove is_forced(graph, cause, arc)
-    prove graph.joins(corner, cause.to) and graph.joins(cause.from, corner)
-    prove closes_cycle(trail, trail.causes[at], corner)
-    choice_closes_cycle(trail, graph, trail.causes[at], corner)
-  }
+  if trail.causes[at] < at { choice_closes_cycle(trail, graph, trail.causes[at], corner) }
 }
 
 proof fn no_cycle_through(trail: Trail, graph: Graph, a: Int, b: Int, c: Int) {
@@ -63,7 +55,8 @@ proof fn no_cycle_through(trail: Trail, graph: Graph, a: Int, b: Int, c: Int) {
       and trail.arcs.find_where(arc => arc.from == c and arc.to == a) is some(at) {
     choice_closes_cycle(trail, graph, at, b)
     spec choice = trail.arcs[choice_behind(trail, at)]
-    prove trail.points(choice.from, choice.to)
+
+    // The choice starts no higher than a. It can't start at a, as b points to its start.
     prove 0 <= choice.from < a
     no_cycle_through(trail, graph, choice.from, choice.to, b)
   }

@@ -9,6 +9,5 @@ pub proof fn has_limited_size(trail: Trail, graph: Graph) {
 
   claim trail.arcs.size <= nodes * nodes
 
-  prove every arc in trail.arcs { 0 <= arc.from < nodes and 0 <= arc.to < nodes }
   pigeonhole_in_range(trail.arcs, arc => arc.from * nodes + arc.to, 0, nodes * nodes)
 }
