@@ -49,6 +49,8 @@ pub fn find_orderings(graph: Graph) -> Finding {
 
   claim if result is :contradiction(chain) { graphs.contradicts(graph, chain) }
   claim if orderings.has_two_lists(graph) { result is :two_orderings(_, _) }
+  claim if graphs.can_be_oriented(graph) { result is not :contradiction(_) }
+  claim if graphs.can_be_oriented(graph.complement()) { result is not :order_only(_, _) }
 
   order = match take orient(graph) {
     :transitive(found) => found

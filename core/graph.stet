@@ -57,6 +57,7 @@ pub fn Graph.has_edge(self, a: Int, b: Int) -> Bool {
   0 <= a < @rows.size and 0 <= b < @rows.size and @rows[a].has(b)
 }
 
+// Returns the neighbors of each node, by its number.
 internal fn Graph.neighbors(self) -> [NodeSet] { @rows }
 
 // Returns the graph of the missing edges.

@@ -103,3 +103,31 @@ pub spec fn lists_give(graph: Graph, first: [Int], second: [Int]) -> Bool {
 pub spec fn has_two_lists(graph: Graph) -> Bool {
   any first: List<Int>, second: List<Int> { lists_give(graph, first, second) }
 }
+
+spec fn is_missing(graph: Graph, a: Int, b: Int) -> Bool {
+  0 <= a < graph.node_count() and 0 <= b < graph.node_count() and a != b and not graph.joins(a, b)
+}
+
+// `missing` is a transitive orientation of the missing edges.
+pub spec fn orients_missing(missing: Order, graph: Graph) -> Bool {
+  (every a: Int, b: Int {
+    is_missing(graph, a, b) == (missing.points(a, b) or missing.points(b, a))
+  })
+    and (every a: Int, b: Int { not (missing.points(a, b) and missing.points(b, a)) })
+    and every a: Int, b: Int, c: Int {
+      if missing.points(a, b) and missing.points(b, c) { missing.points(a, c) }
+    }
+}
+
+// Of any two different nodes exactly one is before the other, and there are no cycles.
+spec fn is_ranking(count: Int, is_before: fn(Int, Int) -> Bool) -> Bool {
+  every a in 0..count {
+    every b in 0..count {
+      (a != b) == (is_before(a, b) or is_before(b, a))
+        and not (is_before(a, b) and is_before(b, a))
+        and every c in 0..count {
+          if is_before(a, b) and is_before(b, c) { is_before(a, c) }
+        }
+    }
+  }
+}

@@ -1,8 +1,8 @@
 // Finds a transitive orientation by following what each choice forces.
 //
 // This is Hell and Huang's lexicographic method. It visits the nodes in order, and points each edge
-// that's still undirected away from the node. Choices made in any other order could close a cycle
-// of three. It never removes an edge, as Golumbic's method does, so each step holds in the whole
+// that's still undirected away from the node. Arbitrary choices could close a cycle of three.
+// It never removes an edge, as Golumbic's method does, so each step holds in the whole
 // graph.
 
 import ./graph { Arc, Graph, contradicts, is_forced, is_transitive_orientation, row_has }

@@ -3,33 +3,6 @@
 
 part of orderings
 
-spec fn is_missing(graph: Graph, a: Int, b: Int) -> Bool {
-  0 <= a < graph.node_count() and 0 <= b < graph.node_count() and a != b and not graph.joins(a, b)
-}
-
-pub spec fn orients_missing(missing: Order, graph: Graph) -> Bool {
-  (every a: Int, b: Int {
-    is_missing(graph, a, b) == (missing.points(a, b) or missing.points(b, a))
-  })
-    and (every a: Int, b: Int { not (missing.points(a, b) and missing.points(b, a)) })
-    and every a: Int, b: Int, c: Int {
-      if missing.points(a, b) and missing.points(b, c) { missing.points(a, c) }
-    }
-}
-
-// Of any two different nodes exactly one is before the other, and there are no cycles.
-spec fn is_ranking(count: Int, is_before: fn(Int, Int) -> Bool) -> Bool {
-  every a in 0..count {
-    every b in 0..count {
-      (a != b) == (is_before(a, b) or is_before(b, a))
-        and not (is_before(a, b) and is_before(b, a))
-        and every c in 0..count {
-          if is_before(a, b) and is_before(b, c) { is_before(a, c) }
-        }
-    }
-  }
-}
-
 // Two sides of any cycle of three would be from the same order, which would then direct the third.
 proof fn union_ranks(graph: Graph, order: Order, missing: Order) {
   require order.orients(graph), orients_missing(missing, graph)
