@@ -1,3 +1,68 @@
 # hiddenorder
+Sometimes data says which pairs are comparable, such as one thing containing another, but not which way. This Stet package directs those pairs so that two steps always imply a direct edge, or shows why that can't be done. It also finds two lists whose agreements reproduce that order, whenever such lists exist. They serve as coordinates.
 
-Directs undirected edges so that they form a consistent ranking, and finds two lists whose agreements reproduce it.
+Add it with `stet add DIR local/hiddenorder`, where DIR is this folder.
+
+```stet
+import local/hiddenorder { Graph }
+
+fn main() {
+  // Nodes are numbered from 0. Keep their names in a list of your own.
+  graph = Graph.new(4, [(0, 1), (1, 2), (2, 3)])
+  match hiddenorder.find_orderings(graph) {
+    :two_orderings(order, lists) => {
+      Console.print("{order.arcs()}")  // [0->1, 2->1, 2->3]
+      Console.print("{lists.first} {lists.second}")  // [0, 2, 1, 3] [2, 3, 0, 1]
+    }
+    :order_only(order, chain) => Console.print("{order.arcs()} has no two lists: {chain}")
+    :contradiction(chain) => Console.print("there's no order: {chain}")
+  }
+}
+```
+
+demo/main.stet recovers the sizes of nested boxes, and puts a contradiction into words. Run it with `stet run demo/main.stet`.
+
+| Call | What it does |
+|-|-|
+| `Graph.new(node_count, pairs)` | Makes a graph. It fails with a `BadPair` if a pair names an unknown node, or the same node twice. |
+| `orient(graph)` | Returns `:transitive(order)` or `:contradiction(chain)`. Use it if you don't need the lists, since it skips the missing edges. |
+| `find_orderings(graph)` | Returns one of the three cases above. |
+| `order.arcs()`, `order.precedes(a, b)` | List the directed edges, or ask about one. |
+| `lists.coordinates()` | Gives each node its positions in the two lists, as an `x` and a `y`. |
+| `graph.is_contradiction(chain)`, `graph.forces(arc, next)` | Check a whole chain, or one step. |
+| `graph.has_edge(a, b)`, `graph.complement()` | Ask about an edge, or get the graph of the missing edges. |
+
+The pairs alone can't say which end is the top: reversing every edge gives an order that fits them too, and there may be others. You get the one that points each free choice away from the lower-numbered node.
+
+## Reading a contradiction
+If a–b and c–b are edges and a–c isn't, then a->b forces c->b, since a->b->c would need a direct edge. In the same way, b->a forces b->c. In a chain, each arc forces the next, and the last is the reverse of the first. A ring of five gives:
+
+    2->3, 2->1, 0->1, 0->4, 3->4, 3->2
+
+Reversing every arc rules out the other choice too. The chain in `:order_only` is about the missing edges, so check it against `graph.complement()`. A chain may not be the shortest one.
+
+## Size
+`orient` takes memory in proportion to the nodes and edges, and its time depends mostly on the edges and triangles. `find_orderings` directs every pair of nodes, however few edges there are, so twice the nodes take four times the memory and about eight times as long. These are from test/large.stet, on one core:
+
+| Call | Graph | Time |
+|-|-|-|
+| `orient` | 1,000,000 nested folders, with 5.9 million pairs | 6 s |
+| `find_orderings` | 1,000 nodes | 0.04 s |
+| `find_orderings` | 5,000 nodes | 3 s |
+| `find_orderings` | 10,000 nodes | 23 to 51 s, and up to 2.2 GB |
+
+## What's proved
+These hold for every graph. No answer has to be checked as it runs.
+- A graph has exactly the pairs that it was given, and only a bad pair is refused.
+- In an order, every edge has exactly one direction, no edge is invented, and two steps imply a direct edge. `arcs()` lists each edge once.
+- Each step of a chain is forced in the graph (for `:order_only`, in its complement), and the chain ends on the reverse of its first arc. `is_contradiction` accepts exactly such chains.
+- If any transitive orientation exists, you get one.
+- Each of the two lists has every node once, and one node precedes another in both exactly when an edge points that way. The same goes for their coordinates.
+- If any two such lists exist, or if both the edges and the missing edges can be oriented, you get two lists.
+- Every call ends, and none panics, given enough memory.
+
+## What's only tested
+- Which order you get when several fit, and that it doesn't depend on how the pairs are listed.
+- Which pair a `BadPair` names, and how it and an `Arc` print.
+
+The tests also check the answers against a plain model of the rules, for every graph of up to six nodes and for random ones of up to 140. The times above are only measured.

@@ -2,7 +2,7 @@
 //
 // This is Hell and Huang's lexicographic method. It visits the nodes in order, and points each edge
 // that's still undirected away from the node. Arbitrary choices could close a cycle of three.
-// It never removes an edge, as Golumbic's method does, so each step holds in the whole
+// Unlike Golumbic's method it never removes an edge, so each step of a chain holds in the whole
 // graph.
 
 import ./graph { Arc, Graph, contradicts, is_forced, is_transitive_orientation, row_has }
