@@ -47,6 +47,12 @@ pub fn shuffled_nodes(size: Size, edit rng: random.Rng) -> List<Int> {
   nodes
 }
 
+// The same graph, with its nodes numbered at random.
+pub fn renumbered(size: Size, pairs: Pairs, edit rng: random.Rng) -> Pairs {
+  numbers = shuffled_nodes(size, edit rng)
+  pairs.map(((a, b)) => (numbers[a], numbers[b]))
+}
+
 // The pairs that several shuffled lists all put in the same order, so they have an orientation.
 pub fn agreeing_pairs(size: Size, list_count: Size, edit rng: random.Rng) -> Pairs {
   var pairs = all_pairs(size)

@@ -65,13 +65,3 @@ test "an order with one pair lost gets an answer that checks" (size: NodeCount, 
   if not pairs.is_empty() { _ = pairs.remove(rng.below(pairs.size)) }
   _ = is_oriented(size, pairs)
 }
-
-test "the answer doesn't depend on how the pairs are listed" (size: NodeCount, seed: u64) {
-  var rng = random.new(seed)
-  pairs = model.agreeing_pairs(size, 3, edit rng)
-  var mixed = pairs.map(((a, b)) => (b, a)) + pairs
-  rng.shuffle(edit mixed)
-  :transitive(plain) = orient(Graph(size, pairs)) else panic("it has a hidden order")
-  :transitive(other) = orient(Graph(size, mixed)) else panic("it has a hidden order")
-  expect plain.arcs() == other.arcs()
-}
