@@ -32,10 +32,22 @@ demo/main.stet recovers the sizes of nested boxes, and puts a contradiction into
 | `graph.is_contradiction(chain)`, `graph.forces(arc, next)` | Check a whole chain, or one step. |
 | `graph.has_edge(a, b)`, `graph.complement()` | Ask about an edge, or get the graph of the missing edges. |
 
-The pairs alone can't say which end is the top: reversing every edge gives an order that fits them too, and there may be others. You get the one that points each free choice away from the lower-numbered node.
+## Which answer you get
+The pairs alone can't say which end is the top: reversing every edge gives an order that fits them too, and there may be others. You can work out the one that you get:
+
+1. Sort the edges by their lower node, and then by their higher one: 0–1, 0–2, 0–3, 1–2 and so on.
+2. Point the first edge that has no direction from its lower node to its higher one. This is a free choice.
+3. Direct every edge which that forces, and every edge which those force. If a–b and c–b are edges and a–c isn't, then a->b forces c->b, since a->b->c would need a direct edge. In the same way, b->a forces b->c.
+4. Go back to step 2, until every edge has a direction.
+
+So if another order fits too, yours points from lower to higher at the first edge where they differ.
+
+For the two lists, the missing edges are directed by the same steps. Both lists follow the edges. `first` follows the missing edges too, and `second` reverses them.
+
+In the example, the free choice 0->1 forces 2->1, which forces 2->3. Among the missing edges, 0->2 forces 0->3, which forces 1->3. So `first` is [0, 2, 1, 3], and `second` is [2, 3, 0, 1].
 
 ## Reading a contradiction
-If a–b and c–b are edges and a–c isn't, then a->b forces c->b, since a->b->c would need a direct edge. In the same way, b->a forces b->c. In a chain, each arc forces the next, and the last is the reverse of the first. A ring of five gives:
+In a chain, each arc forces the next, and the last is the reverse of the first. A ring of five gives:
 
     2->3, 2->1, 0->1, 0->4, 3->4, 3->2
 

@@ -94,19 +94,66 @@ pub fn is_contradiction(pairs: Pairs, chain: Pairs) -> Bool {
   chain.first() is some((a, b)) and chain.last() == (b, a) and chain.all(arc => edges.has(arc))
 }
 
-// Tries every way of directing the edges.
-pub fn can_be_oriented(size: Size, pairs: Pairs) -> Bool {
-  for flips in 0..(1 << pairs.size) {
-    arcs = List.filled_by(pairs.size, i => if (flips >> i) & 1 == 1 {
-      (pairs[i].1, pairs[i].0)
+// Each edge once, as its lower node and then its higher one, sorted.
+fn sorted_edges(pairs: Pairs) -> Pairs { edge_set(pairs).keys().filter(((a, b)) => a < b).sorted() }
+
+// Tries every way of directing the edges, and returns the first that's transitive, sorted. An edge
+// is only reversed once every way of directing the edges after it has been tried.
+pub fn first_orientation(size: Size, pairs: Pairs) -> Pairs? {
+  edges = sorted_edges(pairs)
+  for flips in 0..(1 << edges.size) {
+    arcs = List.filled_by(edges.size, i => if (flips >> (edges.size - 1 - i)) & 1 == 1 {
+      (edges[i].1, edges[i].0)
     } else {
-      pairs[i]
+      edges[i]
     })
 
-    if is_transitive_orientation(size, pairs, arcs) { return true }
+    if is_transitive_orientation(size, pairs, arcs) { return arcs.sorted() }
   }
 
-  false
+  none
+}
+
+pub fn can_be_oriented(size: Size, pairs: Pairs) -> Bool {
+  first_orientation(size, pairs) is not none
+}
+
+// Follows the steps in README.md's "Which answer you get", for a graph that has an order. Returns
+// the arcs, sorted.
+pub fn order_by_hand(size: Size, pairs: Pairs) -> Pairs {
+  edges = edge_set(pairs)
+  var taken = Set<(Int, Int)>()
+  for (low, high) in sorted_edges(pairs) {
+    if taken.has((high, low)) { continue }
+    var waiting: Pairs = [(low, high)]
+    while waiting.pop() is some((a, b)) {
+      if taken.has((a, b)) { continue }
+      taken.add((a, b))
+      for c in 0..size {
+        if edges.has((c, b)) and not edges.has((a, c)) { waiting.push((c, b)) }
+        if edges.has((a, c)) and not edges.has((b, c)) { waiting.push((a, c)) }
+      }
+    }
+  }
+
+  taken.keys().sorted()
+}
+
+// The two lists that the same section gives, for a graph that has them.
+pub fn lists_by_hand(size: Size, pairs: Pairs) -> (List<Int>, List<Int>) {
+  order = order_by_hand(size, pairs)
+  missing = order_by_hand(size, missing_pairs(size, pairs))
+  (
+    list_following(size, order + missing),
+    list_following(size, order + missing.map(((a, b)) => (b, a))),
+  )
+}
+
+// The arcs direct every pair, so a node's position is the number of arcs that enter it.
+fn list_following(size: Size, arcs: Pairs) -> List<Int> {
+  var positions = List.filled(size, 0)
+  for (_, to) in arcs { positions[to] += 1 }
+  List.filled_by(size, node => Int(node)).sorted_by(node => positions[node])
 }
 
 pub fn all_orderings(size: Size) -> List<List<Int>> {
