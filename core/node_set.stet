@@ -1,9 +1,12 @@
-// A set of nodes, kept as one bit each in blocks of 64. Only the blocks that have a member are
-// stored, so a sparse set is small, and a dense one is compared 64 nodes at a time.
+// A set of nodes, kept as one bit each in blocks of 64. A block is only stored once it has a
+// member, so a sparse set is small, and a dense one is compared 64 nodes at a time.
 
 import masks
 
 const block_size = 64
+
+// Moving this many blocks, which is 4 KB, costs about as much as the rest of the work on an edge.
+const most_blocks_to_move = 256
 
 // A node is a position in a list, so it's below the largest Size.
 const node_limit = 1 << 56
@@ -41,6 +44,8 @@ pub fn NodeSet.add(edit self, node: Size) {
   }
 }
 
+// In a large set this may leave an empty block, for `compact` to drop. Closing each gap at once
+// would make emptying the set take quadratic time.
 pub fn NodeSet.remove(edit self, node: Size) {
   claim every other: Int { @holds(other) == ((old self).holds(other) and other != node) }
 
@@ -48,11 +53,19 @@ pub fn NodeSet.remove(edit self, node: Size) {
   at = @slot_of(number)
   if at < @blocks.size and @blocks[at].number == number {
     @blocks[at].bits &= ~bit_of(node)
-
-    // Without this, each search from a busy node would pass over all that it had ever held.
-    if @blocks[at].bits == 0 { _ = @blocks.remove(at) }
+    if @blocks[at].bits == 0 and not @is_large() { _ = @blocks.remove(at) }
   }
 }
+
+// Drops the empty blocks that `remove` has left.
+pub fn NodeSet.compact(edit self) {
+  claim every node: Int { @holds(node) == (old self).holds(node) }
+
+  if @is_large() { @blocks.retain(block => block.bits != 0) }
+}
+
+// Whether it's slow to insert or remove a block, which moves all the blocks after it.
+pub fn NodeSet.is_large(self) -> Bool { @blocks.size > most_blocks_to_move }
 
 // Returns the members in rising order.
 pub fn NodeSet.list(self) -> List<Size> {

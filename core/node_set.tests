@@ -31,3 +31,14 @@ test "only the blocks that have a member are stored" {
   set.remove(64)
   expect set.list() == [0, 63, 1 << 40] and set.blocks.size == 2
 }
+
+test "a large set keeps its empty blocks until it's compacted" {
+  count = most_blocks_to_move + 10
+  var set = NodeSet()
+  for number in 0..count { set.add(number * block_size) }
+  for number in 1..count - 1 { set.remove(number * block_size) }
+  ends: List<Size> = [0, (count - 1) * block_size]
+  expect set.list() == ends and not set.has(block_size) and set.blocks.size == count
+  set.compact()
+  expect set.list() == ends and set.blocks.size == 2
+}

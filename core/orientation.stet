@@ -159,6 +159,9 @@ fn Search.add_forced_by(edit self, graph: Graph, cause: Size) {
   rows = graph.neighbors()
   arc = @trail.arcs[cause]
   prove @trail.points(arc.from, arc.to)
+
+  // Without compacting, each scan of a busy node would pass over all that it had ever held.
+  @unused_from[arc.from].compact()
   targets = @unused_from[arc.from].outside(rows[arc.to])
   for at, to in targets {
     invariant @matches(graph) and @trail.is_justified(graph) and @trail.adds_to(before, cause)
@@ -173,6 +176,7 @@ fn Search.add_forced_by(edit self, graph: Graph, cause: Size) {
     if is_forced(graph, arc, Arc { ..arc, to }) { middle.points(arc.from, to) }
   }
 
+  @unused_into[arc.to].compact()
   sources = @unused_into[arc.to].outside(rows[arc.from])
   for at, from in sources {
     invariant @matches(graph) and @trail.is_justified(graph) and @trail.adds_to(before, cause)

@@ -2,9 +2,7 @@
 // Pass a whole number to make each graph that many times larger.
 
 import hiddenorder { Graph }
-import random
-
-type Pairs = List<(Int, Int)>
+import ./shapes { Pairs, nested, ring, rising_pairs, shuffled }
 
 fn main() {
   scale = match Env.args() {
@@ -13,47 +11,15 @@ fn main() {
     else => panic("the only argument is a scale of 1 or more")
   }
 
-  var rng = random.new(1)
-  sparse = shuffled(100_000 * scale, edit rng)
+  sparse = shuffled(100_000 * scale)
   time_order("one thing holds the rest", sparse.size, nested(sparse, width: sparse.size))
   time_order("nested folders", sparse.size, nested(sparse, width: 10))
   time_odd_ring(sparse.size + 1)
 
-  dense = shuffled(1_000 * scale, edit rng)
+  dense = shuffled(1_000 * scale)
   time_lists("nested folders", dense.size, nested(dense, width: 10))
   time_lists("random points", dense.size, rising_pairs(dense))
   time_lists("a full ranking", dense.size, rising_pairs(dense.sorted()))
-}
-
-fn shuffled(size: Size, edit rng: random.Rng) -> List<Int> {
-  var nodes = List.filled_by(size, node => Int(node))
-  rng.shuffle(edit nodes)
-  nodes
-}
-
-// Pairs each node of a tree with all those above it.
-fn nested(nodes: [Int], width: Size) -> Pairs {
-  var pairs: Pairs = []
-  for at, node in nodes {
-    var above = at
-    while above > 0 {
-      above = (above - 1) / width
-      pairs.push((node, nodes[above]))
-    }
-  }
-
-  pairs
-}
-
-fn rising_pairs(heights: [Int]) -> Pairs {
-  var pairs: Pairs = []
-  for b, height in heights {
-    for a in 0..b {
-      if heights[a] < height { pairs.push((a, b)) }
-    }
-  }
-
-  pairs
 }
 
 fn time_order(shape: Str, size: Size, pairs: Pairs) {
@@ -64,7 +30,7 @@ fn time_order(shape: Str, size: Size, pairs: Pairs) {
 }
 
 fn time_odd_ring(size: Size) {
-  pairs = List.filled_by(size, node => (Int(node), (node + 1) % size))
+  pairs = ring(size)
   start = Clock.monotonic()
   graph = Graph.new(size, pairs)
   :contradiction(chain) = hiddenorder.orient(graph) else panic("an odd ring was oriented")

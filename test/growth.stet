@@ -1,0 +1,126 @@
+// Checks what README.md says about how time and memory grow. Each shape of graph is tried at two
+// sizes under `stet eval --cost`, which counts work and heap bytes, so a busy machine can't change
+// the result. The counts include making the pairs and the Graph.
+
+import exec
+import hiddenorder { Graph }
+import ./shapes { Pairs }
+
+// How much more each unit of a graph may cost at the larger size. It allows for binary searches,
+// and for lists whose spare room differs.
+const allowed_percent = 130
+
+table Shape      | small: Size | large: Size {
+  no_edges       | 16_384      | 262_144
+  separate_pairs | 16_384      | 262_144
+  path           | 16_384      | 262_144
+  odd_ring       | 16_385      | 262_145
+  star           | 16_384      | 262_144
+  hubs           | 16_384      | 262_144
+  folders        | 8_192       | 131_072
+  two_sides      | 256         | 1_024
+  full_ranking   | 256         | 1_024
+}
+
+fn Shape.pairs(self, size: Size) -> Pairs {
+  match self {
+    :no_edges => []
+    :separate_pairs => List.filled_by(size / 2, node => (Int(node), size - 1 - node))
+    :path => shapes.ring(size)[1..]
+    :odd_ring => shapes.ring(size)
+    :star => shapes.nested(shapes.shuffled(size), width: size)
+    :hubs => shapes.hubs(size)
+    :folders => shapes.nested(shapes.shuffled(size), width: 10)
+    :two_sides => List.filled_by(size * size / 4, i => (i / (size / 2) * 2, i % (size / 2) * 2 + 1))
+    :full_ranking => shapes.rising_pairs(shapes.shuffled(size).sorted())
+  }
+}
+
+fn Shape.triangles(self, size: Size) -> Int {
+  match self {
+    :no_edges | :separate_pairs | :path | :odd_ring | :star | :hubs | :two_sides => 0
+    // A folder makes one with each two of the folders above it.
+    :folders =>
+      @pairs(size).chunks_by(((node, _)) => node).sum(above => above.size * (above.size - 1) / 2)
+    :full_ranking => size * (size - 1) * (size - 2) / 6
+  }
+}
+
+// These two are the calls that are measured. Each returns whether it got the right kind of answer.
+
+pub fn orients(shape: Shape, size: Size) -> Bool {
+  orientation = hiddenorder.orient(Graph.new(size, shape.pairs(size)))
+  (orientation is :contradiction(_)) == (shape is :odd_ring)
+}
+
+pub fn finds_lists(shape: Shape, size: Size) -> Bool {
+  hiddenorder.find_orderings(Graph.new(size, shape.pairs(size))) is :two_orderings(_, _)
+}
+
+data Cost { work: Int, bytes: Int }
+
+fn measure(call: Str, shape: Shape, size: Size) -> Cost {
+  line = "{call}(:{shape.name}, {size})"
+  output = exec.output(exec.any_command(["stet", "eval", "test/growth.stet", "--cost", line]))
+  if not output.contains("=> true") { panic("{line} got the wrong answer: {output}") }
+  Cost {
+    work: number_before(output, " units of work"),
+    bytes: number_before(output, " bytes of heap"),
+  }
+}
+
+fn number_before(output: Str, unit: Str) -> Int {
+  (before, _) = output.cut_text(unit)
+  (_, number) = before.cut_last(' ')
+  number?.to_int() else panic("no number comes before \"{unit}\" in: {output}")
+}
+
+// What the README lets a call cost, apart from a constant factor.
+fn orient_allowance(shape: Shape, size: Size) -> Cost {
+  nodes_and_edges = size + shape.pairs(size).size
+  Cost { work: nodes_and_edges + shape.triangles(size), bytes: nodes_and_edges }
+}
+
+fn lists_allowance(size: Size) -> Cost { Cost { work: size * size * size, bytes: size * size } }
+
+data Run { cost: Cost, allowance: Cost }
+
+// Returns whether the costs grew no faster than their allowances.
+fn keeps_pace(title: Str, small: Run, large: Run) -> Bool {
+  work = 100 * large.cost.work * small.allowance.work / (small.cost.work * large.allowance.work)
+  bytes =
+    100 * large.cost.bytes * small.allowance.bytes / (small.cost.bytes * large.allowance.bytes)
+  is_ok = work <= allowed_percent and bytes <= allowed_percent
+  verdict = if is_ok { "ok" } else { "FAILED" }
+  Console.print("{verdict}: {title}: work {work}%, memory {bytes}%")
+  is_ok
+}
+
+fn orient_run(shape: Shape, size: Size) -> Run {
+  Run { cost: measure("orients", shape, size), allowance: orient_allowance(shape, size) }
+}
+
+fn lists_run(shape: Shape, size: Size) -> Run {
+  Run { cost: measure("finds_lists", shape, size), allowance: lists_allowance(size) }
+}
+
+fn main() -> u8 {
+  var results = List<Bool>()
+  for shape in Shape.all {
+    results.push(
+      keeps_pace(
+        "orient, {shape.name}",
+        orient_run(shape, shape.small),
+        orient_run(shape, shape.large),
+      )
+    )
+  }
+
+  for shape in [Shape.no_edges, :folders, :full_ranking] {
+    results.push(
+      keeps_pace("find_orderings, {shape.name}", lists_run(shape, 256), lists_run(shape, 1_024))
+    )
+  }
+
+  if results.has(false) { 1 } else { 0 }
+}

@@ -1,0 +1,42 @@
+// Large graphs for the scripts beside this file.
+
+import random
+
+pub type Pairs = List<(Int, Int)>
+
+pub fn shuffled(size: Size) -> List<Int> {
+  var rng = random.new(1), nodes = List.filled_by(size, node => Int(node))
+  rng.shuffle(edit nodes)
+  nodes
+}
+
+// Pairs each node of a tree with all those above it.
+pub fn nested(nodes: [Int], width: Size) -> Pairs {
+  var pairs: Pairs = []
+  for at, node in nodes {
+    var above = at
+    while above > 0 {
+      above = (above - 1) / width
+      pairs.push((node, nodes[above]))
+    }
+  }
+
+  pairs
+}
+
+pub fn rising_pairs(heights: [Int]) -> Pairs {
+  var pairs: Pairs = []
+  for b, height in heights {
+    for a in 0..b {
+      if heights[a] < height { pairs.push((a, b)) }
+    }
+  }
+
+  pairs
+}
+
+pub fn ring(size: Size) -> Pairs { List.filled_by(size, node => (Int(node), (node + 1) % size)) }
+
+// Joins each node to one of the first 64. Each of those then has a neighbor in every block of its
+// NodeSet, which is the most blocks that so few edges can fill.
+pub fn hubs(size: Size) -> Pairs { List.filled_by(size - 64, i => (i % 64, i + 64)) }
