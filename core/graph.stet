@@ -31,21 +31,63 @@ pub fn Graph.new(node_count: Size, pairs: [(Int, Int)]) -> Graph fails BadPair {
     }
   }
 
-  var rows = List.filled(node_count, NodeSet())
+  var builder = Builder { rows: List.filled(node_count, NodeSet()), waiting: [] }
   for at, (a, b) in pairs {
     invariant every (x, y) in pairs[..at] { 0 <= x < node_count and 0 <= y < node_count and x != y }
+    invariant builder.rows.size == node_count and builder.is_in_range()
     invariant every x: Int, y: Int {
-      row_has(rows, x, y) == (pairs[..at].has((x, y)) or pairs[..at].has((y, x)))
+      builder.has(x, y) == (pairs[..at].has((x, y)) or pairs[..at].has((y, x)))
     }
 
     if not 0 <= a < node_count { fail :unknown_node(at, a) }
     if not 0 <= b < node_count { fail :unknown_node(at, b) }
     if a == b { fail :same_node(at, a) }
-    rows[a].add(b)
-    rows[b].add(a)
+    builder.add(a, b)
+    builder.add(b, a)
   }
 
-  Graph { rows }
+  Graph { rows: builder.finish() }
+}
+
+// Adding to a large row at random places would take quadratic time. So once a row is large, its
+// other neighbors wait, and are added in rising order. Each then moves only the blocks that the row
+// had before.
+type Builder { rows: List<NodeSet>, waiting: List<Arc> }
+
+fn Builder.add(edit self, from: Size, to: Size) {
+  proved require @is_in_range() and from < @rows.size and to < @rows.size
+  claim @is_in_range() and @rows.size == old @rows.size
+  claim every a: Int, b: Int {
+    @has(a, b) == ((old self).has(a, b) or a == from and b == to)
+  }
+
+  if @rows[from].is_large() { @waiting.push(Arc { from, to }) } else { @rows[from].add(to) }
+}
+
+fn Builder.finish(take self) -> List<NodeSet> {
+  proved require @is_in_range()
+  claim result.size == @rows.size
+  claim every a: Int, b: Int { row_has(result, a, b) == @has(a, b) }
+
+  var rows = take @rows, waiting = take @waiting
+  waiting.sort_by_int(arc => arc.to)
+  for at, arc in waiting {
+    invariant every a: Int, b: Int {
+      row_has(rows, a, b) == (row_has(old @rows, a, b) or waiting[..at].has(Arc { from: a, to: b }))
+    }
+
+    rows[arc.from].add(arc.to)
+  }
+
+  rows
+}
+
+spec fn Builder.has(self, from: Int, to: Int) -> Bool {
+  row_has(@rows, from, to) or @waiting.has(Arc { from, to })
+}
+
+spec fn Builder.is_in_range(self) -> Bool {
+  every arc in @waiting { 0 <= arc.from < @rows.size and 0 <= arc.to < @rows.size }
 }
 
 pub fn Graph.node_count(self) -> Size { @rows.size }

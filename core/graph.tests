@@ -1,3 +1,5 @@
+import random
+
 type Node = Int where 0 <= it < 6
 
 test "a graph has the pairs that it was given, and its complement the rest" (
@@ -13,6 +15,17 @@ test "a graph has the pairs that it was given, and its complement the rest" (
       expect missing.has_edge(a, b) == (0 <= a < 6 and 0 <= b < 6 and a != b and not is_given)
     }
   }
+}
+
+test "a node with very many neighbors keeps them all" (seed: u64) {
+  // Node 0 has more blocks of neighbors than a row takes at once, and each pair is given twice.
+  size = 40_000
+  var rng = random.new(seed)
+  neighbors = List.filled_by(2_000, _ => 1 + rng.below(size - 1))
+  graph = Graph(size, neighbors.map(node => (0, node)) + neighbors.map(node => (node, 0)))
+  expect graph.rows[0].is_large()
+  expect graph.rows[0].list().map(node => Int(node)) == Set.of(neighbors).keys().sorted()
+  expect neighbors.all(node => graph.has_edge(node, 0))
 }
 
 test "the first bad pair is named" {

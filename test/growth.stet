@@ -17,6 +17,7 @@ table Shape      | small: Size | large: Size {
   odd_ring       | 16_385      | 262_145
   star           | 16_384      | 262_144
   hubs           | 16_384      | 262_144
+  hubs_reversed  | 16_384      | 262_144
   folders        | 8_192       | 131_072
   two_sides      | 256         | 1_024
   full_ranking   | 256         | 1_024
@@ -30,6 +31,7 @@ fn Shape.pairs(self, size: Size) -> Pairs {
     :odd_ring => shapes.ring(size)
     :star => shapes.nested(shapes.shuffled(size), width: size)
     :hubs => shapes.hubs(size)
+    :hubs_reversed => shapes.hubs(size).reversed()
     :folders => shapes.nested(shapes.shuffled(size), width: 10)
     :two_sides => List.filled_by(size * size / 4, i => (i / (size / 2) * 2, i % (size / 2) * 2 + 1))
     :full_ranking => shapes.rising_pairs(shapes.shuffled(size).sorted())
@@ -38,7 +40,8 @@ fn Shape.pairs(self, size: Size) -> Pairs {
 
 fn Shape.triangles(self, size: Size) -> Int {
   match self {
-    :no_edges | :separate_pairs | :path | :odd_ring | :star | :hubs | :two_sides => 0
+    :no_edges | :separate_pairs | :path | :odd_ring | :star | :hubs | :hubs_reversed | :two_sides =>
+      0
     // A folder makes one with each two of the folders above it.
     :folders =>
       @pairs(size).chunks_by(((node, _)) => node).sum(above => above.size * (above.size - 1) / 2)
