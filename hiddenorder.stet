@@ -27,7 +27,7 @@ pub type Finding =
 // Directs the edges so that two steps always imply a direct edge. If that can't be done, it returns
 // a chain of forced choices that ends on the reverse of its first, which `is_contradiction` checks.
 pub fn orient(graph: Graph) -> Orientation {
-  claim if result is :transitive(order) { order.orients(graph) }
+  claim if result is :transitive(order) { order.orients(graph) and order.is_first_for(graph) }
   claim if result is :contradiction(chain) { graphs.contradicts(graph, chain) }
   claim if graphs.can_be_oriented(graph) { result is :transitive(_) } by {
     if result is :contradiction(chain) { graphs.rules_out_arcs(graph, chain) }
@@ -48,6 +48,8 @@ pub fn find_orderings(graph: Graph) -> Finding {
   }
 
   claim if result is :contradiction(chain) { graphs.contradicts(graph, chain) }
+  claim if result is :two_orderings(order, _) { order.is_first_for(graph) }
+  claim if result is :order_only(order, _) { order.is_first_for(graph) }
   claim if orderings.has_two_lists(graph) { result is :two_orderings(_, _) }
   claim if graphs.can_be_oriented(graph) { result is not :contradiction(_) }
   claim if graphs.can_be_oriented(graph.complement()) { result is not :order_only(_, _) }

@@ -5,7 +5,9 @@
 // Unlike Golumbic's method it never removes an edge, so each step of a chain holds in the whole
 // graph.
 
-import ./graph { Arc, Graph, contradicts, is_forced, is_transitive_orientation, row_has }
+import ./graph {
+  Arc, Graph, comes_first, contradicts, is_forced, is_transitive_orientation, row_has,
+}
 import ./node_set { NodeSet }
 import ./trail as trails { Trail }
 
@@ -53,6 +55,7 @@ pub fn Order.arcs(self) -> List<Arc> {
 
 pub fn orient(graph: Graph) -> Orientation {
   claim if result is :transitive(order) { order.orients(graph) }
+  claim if result is :transitive(order) { order.is_first_for(graph) }
   claim if result is :contradiction(chain) { contradicts(graph, chain) }
 
   rows = graph.neighbors()
@@ -73,6 +76,7 @@ pub fn orient(graph: Graph) -> Orientation {
   // Every edge now has one direction, and the order of the choices rules out a cycle.
   proof trails.is_settled_at_end(search.trail, graph)
   proof trails.is_transitive(search.trail, graph)
+  proof trails.is_first(search.trail, graph)
   prove every a: Int, b: Int {
     row_has(search.unused_into, a, b) == search.trail.points(a, b)
   }
@@ -110,12 +114,11 @@ fn Search.choose(edit self, graph: Graph, choice: Arc) -> List<Arc>? {
   spec before = old @trail
   spec start = before.arcs.size
 
-  proved require @is_at_rest(graph) and @trail.has_reached(graph, choice.from)
+  proved require @is_at_rest(graph) and @trail.directs_all_before(graph, choice)
+  proved require choice.from < choice.to
   proved require graph.joins(choice.from, choice.to) and not @trail.directs(choice.from, choice.to)
   claim if result is some(chain) { contradicts(graph, chain) }
-  claim if result is none {
-    @is_at_rest(graph) and @trail.has_reached(graph, choice.from)
-  }
+  claim if result is none { @is_at_rest(graph) }
 
   claim @trail.points(choice.from, choice.to)
   claim every a: Int, b: Int {
@@ -195,6 +198,11 @@ pub spec fn Order.orients(self, graph: Graph) -> Bool {
   is_transitive_orientation(graph, (a, b) => @points(a, b))
 }
 
+// Of all the orders that fit, this is the one that points its earliest edges from lower to higher.
+pub spec fn Order.is_first_for(self, graph: Graph) -> Bool {
+  comes_first(graph, (a, b) => @points(a, b))
+}
+
 pub spec fn is_sorted_without_repeats(arcs: [Arc]) -> Bool {
   every j in 0..arcs.size {
     every i in 0..j {
@@ -220,6 +228,6 @@ spec fn Search.matches(self, graph: Graph) -> Bool {
 spec fn Search.is_at_rest(self, graph: Graph) -> Bool {
   @matches(graph)
     and @trail.is_justified(graph)
-    and @trail.chose_in_order()
+    and @trail.chose_in_order(graph)
     and @trail.has_followed(graph, @trail.arcs.size)
 }

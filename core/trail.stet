@@ -1,8 +1,11 @@
 // The arcs that a search has taken, and why it took each one.
 
-part proofs/no_cycles, proofs/new_edges, proofs/size
+part proofs/no_cycles, proofs/new_edges, proofs/size, proofs/first_order
 
-import ./graph { Arc, Graph, is_chain, is_forced }
+import ./graph {
+  Arc, Graph, agree_before, comes_first, is_chain, is_earlier_edge, is_forced, is_preferred,
+  is_transitive_orientation,
+}
 
 // `causes[i]` is the position of the earlier arc that forced `arcs[i]`, or i for a free choice.
 pub type Trail { pub readonly arcs: List<Arc>, pub readonly causes: List<Size> }
@@ -64,15 +67,21 @@ pub spec fn Trail.last_choice_is(self, choice: Int) -> Bool {
   choice >= 0 and every i in choice + 1..@arcs.size { choice <= @causes[i] < i }
 }
 
-// Each free choice points away from the lowest node that still had an undirected edge.
-pub spec fn Trail.chose_in_order(self) -> Bool {
-  every j in 0..@arcs.size {
-    every i in 0..=j {
-      if @causes[i] == i {
-        @arcs[i].from <= @arcs[j].from and @arcs[i].from <= @arcs[j].to
+// Each free choice was the earliest edge that had no direction, and points away from its lower
+// node.
+pub spec fn Trail.chose_in_order(self, graph: Graph) -> Bool {
+  (every i in 0..@arcs.size {
+    if @causes[i] == i {
+      @arcs[i].from < @arcs[i].to and @directs_all_before(graph, @arcs[i])
+    }
+  })
+    and every j in 0..@arcs.size {
+      every i in 0..=j {
+        if @causes[i] == i {
+          not is_earlier_edge(@arcs[j].from, @arcs[j].to, @arcs[i].from, @arcs[i].to)
+        }
       }
     }
-  }
 }
 
 pub spec fn Trail.points(self, from: Int, to: Int) -> Bool {
@@ -100,15 +109,17 @@ pub spec fn Trail.has_followed(self, graph: Graph, count: Int) -> Bool {
 
 pub spec fn Trail.directs(self, a: Int, b: Int) -> Bool { @points(a, b) or @points(b, a) }
 
-// Every edge that touches a lower node has a direction, and no free choice was made at a higher
-// one.
+pub spec fn Trail.directs_all_before(self, graph: Graph, arc: Arc) -> Bool {
+  every a: Int, b: Int {
+    if graph.joins(a, b) and is_earlier_edge(a, b, arc.from, arc.to) { @directs(a, b) }
+  }
+}
+
+// Every edge that touches a lower node has a direction.
 pub spec fn Trail.has_reached(self, graph: Graph, node: Int) -> Bool {
-  (every a: Int, b: Int {
+  every a: Int, b: Int {
     if graph.joins(a, b) and a < node { @directs(a, b) }
-  })
-    and every i in 0..@arcs.size {
-      if @causes[i] == i { @arcs[i].from <= node }
-    }
+  }
 }
 
 // All that was added to an earlier trail has one cause.

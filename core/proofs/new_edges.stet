@@ -17,12 +17,14 @@ pub proof fn is_new_edge(trail: Trail, before: Trail, graph: Graph, choice: Arc,
 pub proof fn keeps_order(trail: Trail, before: Trail, graph: Graph, choice: Arc) {
   require trail.is_justified(graph), trail.follows_choice(before, choice)
   require before.has_followed(graph, before.arcs.size), not before.directs(choice.from, choice.to)
-  require before.chose_in_order(), before.has_reached(graph, choice.from)
+  require before.chose_in_order(graph),
+    before.directs_all_before(graph, choice),
+    choice.from < choice.to
 
-  claim trail.chose_in_order() and trail.has_reached(graph, choice.from)
+  claim trail.chose_in_order(graph)
 
   prove every at in before.arcs.size..trail.arcs.size {
-    choice.from <= trail.arcs[at].from and choice.from <= trail.arcs[at].to
+    not before.directs(trail.arcs[at].from, trail.arcs[at].to)
   } by {
     is_new_edge(trail, before, graph, choice, at)
   }

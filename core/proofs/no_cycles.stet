@@ -45,7 +45,7 @@ proof fn choice_closes_cycle(trail: Trail, graph: Graph, at: Int, corner: Int) {
 }
 
 proof fn no_cycle_through(trail: Trail, graph: Graph, a: Int, b: Int, c: Int) {
-  require trail.is_justified(graph), trail.is_settled(graph), trail.chose_in_order()
+  require trail.is_justified(graph), trail.is_settled(graph), trail.chose_in_order(graph)
   decreases max(a, 0)
 
   claim not (trail.points(a, b) and trail.points(b, c) and trail.points(c, a))
@@ -63,7 +63,7 @@ proof fn no_cycle_through(trail: Trail, graph: Graph, a: Int, b: Int, c: Int) {
 }
 
 pub proof fn is_transitive(trail: Trail, graph: Graph) {
-  require trail.is_justified(graph), trail.is_settled(graph), trail.chose_in_order()
+  require trail.is_justified(graph), trail.is_settled(graph), trail.chose_in_order(graph)
 
   claim every a: Int, b: Int, c: Int {
     if trail.points(a, b) and trail.points(b, c) { trail.points(a, c) }
