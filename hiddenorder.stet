@@ -48,7 +48,10 @@ pub fn find_orderings(graph: Graph) -> Finding {
   }
 
   claim if result is :contradiction(chain) { graphs.contradicts(graph, chain) }
-  claim if result is :two_orderings(order, _) { order.is_first_for(graph) }
+  claim if result is :two_orderings(order, lists) {
+    order.is_first_for(graph) and lists.are_first_for(graph.complement())
+  }
+
   claim if result is :order_only(order, _) { order.is_first_for(graph) }
   claim if orderings.has_two_lists(graph) { result is :two_orderings(_, _) }
   claim if graphs.can_be_oriented(graph) { result is not :contradiction(_) }

@@ -2,7 +2,9 @@
 
 part proofs/two_lists
 
-import ./graph { Arc, Graph, contradicts, is_transitive_orientation, rules_out_orientation }
+import ./graph {
+  Arc, Graph, comes_first, contradicts, is_transitive_orientation, rules_out_orientation,
+}
 import ./orientation { Order }
 
 // Two lists of all the nodes. One node precedes another in both exactly when an edge points that
@@ -35,6 +37,7 @@ pub fn Orderings.coordinates(self) -> List<Point> {
 pub fn combine(graph: Graph, order: Order, missing: Order) -> Orderings {
   proved require order.orients(graph) and orients_missing(missing, graph)
   claim result.first.size == graph.node_count() and result.reproduce(order)
+  claim every a: Int, b: Int { result.disagree(a, b) == missing.points(a, b) }
 
   count = graph.node_count()
   proof union_ranks(graph, order, missing)
@@ -89,6 +92,16 @@ pub spec fn agree(first: [Int], second: [Int], a: Int, b: Int) -> Bool {
 
 pub spec fn Orderings.reproduce(self, order: Order) -> Bool {
   every a: Int, b: Int { order.points(a, b) == agree(@first, @second, a, b) }
+}
+
+// a precedes b in the first list only. This is how the lists direct a missing edge.
+pub spec fn Orderings.disagree(self, a: Int, b: Int) -> Bool {
+  comes_before(@first, a, b) and comes_before(@second, b, a)
+}
+
+// The lists direct the missing edges in the first of all the ways that fit.
+pub spec fn Orderings.are_first_for(self, complement: Graph) -> Bool {
+  comes_first(complement, (a, b) => @disagree(a, b))
 }
 
 // Two lists of all the nodes agree on just the pairs that are the graph's edges.
