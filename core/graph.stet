@@ -2,12 +2,15 @@
 
 part chain
 
-import ./node_set { NodeSet }
+import ./node_set { NodeSet, same_members_are_identical }
 
 pub type Graph { rows: List<NodeSet> }
   claim every a: Int, b: Int {
     if @joins(a, b) { a != b and @joins(b, a) }
   }
+
+  // So the same edges are always stored the same way.
+  claim are_compact(@rows)
 
 // Says what's wrong with a pair. `pair` is its position in the list that was given.
 pub type BadPair = unknown_node(pair: Size, node: Int) | same_node(pair: Size, node: Int)
@@ -34,7 +37,7 @@ pub fn Graph.new(node_count: Size, pairs: [(Int, Int)]) -> Graph fails BadPair {
   var builder = Builder { rows: List.filled(node_count, NodeSet()), waiting: [] }
   for at, (a, b) in pairs {
     invariant every (x, y) in pairs[..at] { 0 <= x < node_count and 0 <= y < node_count and x != y }
-    invariant builder.rows.size == node_count and builder.is_in_range()
+    invariant builder.rows.size == node_count and builder.is_valid()
     invariant every x: Int, y: Int {
       builder.has(x, y) == (pairs[..at].has((x, y)) or pairs[..at].has((y, x)))
     }
@@ -55,8 +58,8 @@ pub fn Graph.new(node_count: Size, pairs: [(Int, Int)]) -> Graph fails BadPair {
 type Builder { rows: List<NodeSet>, waiting: List<Arc> }
 
 fn Builder.add(edit self, from: Size, to: Size) {
-  proved require @is_in_range() and from < @rows.size and to < @rows.size
-  claim @is_in_range() and @rows.size == old @rows.size
+  proved require @is_valid() and from < @rows.size and to < @rows.size
+  claim @is_valid() and @rows.size == old @rows.size
   claim every a: Int, b: Int {
     @has(a, b) == ((old self).has(a, b) or a == from and b == to)
   }
@@ -65,13 +68,14 @@ fn Builder.add(edit self, from: Size, to: Size) {
 }
 
 fn Builder.finish(take self) -> List<NodeSet> {
-  proved require @is_in_range()
-  claim result.size == @rows.size
+  proved require @is_valid()
+  claim result.size == @rows.size and are_compact(result)
   claim every a: Int, b: Int { row_has(result, a, b) == @has(a, b) }
 
   var rows = take @rows, waiting = take @waiting
   waiting.sort_by_int(arc => arc.to)
   for at, arc in waiting {
+    invariant are_compact(rows)
     invariant every a: Int, b: Int {
       row_has(rows, a, b) == (row_has(old @rows, a, b) or waiting[..at].has(Arc { from: a, to: b }))
     }
@@ -86,8 +90,9 @@ spec fn Builder.has(self, from: Int, to: Int) -> Bool {
   row_has(@rows, from, to) or @waiting.has(Arc { from, to })
 }
 
-spec fn Builder.is_in_range(self) -> Bool {
-  every arc in @waiting { 0 <= arc.from < @rows.size and 0 <= arc.to < @rows.size }
+spec fn Builder.is_valid(self) -> Bool {
+  are_compact(@rows)
+    and every arc in @waiting { 0 <= arc.from < @rows.size and 0 <= arc.to < @rows.size }
 }
 
 pub fn Graph.node_count(self) -> Size { @rows.size }
@@ -113,13 +118,14 @@ pub fn Graph.complement(self) -> Graph {
 
   var rows = List<NodeSet>()
   for a in 0..@rows.size {
-    invariant rows.size == a
+    invariant rows.size == a and are_compact(rows)
     invariant every x: Int, y: Int {
       row_has(rows, x, y) == (0 <= x < a and 0 <= y < nodes and x != y and not @joins(x, y))
     }
 
     var row = NodeSet()
     for b in 0..@rows.size {
+      invariant row.is_compact()
       invariant every y: Int { row.holds(y) == (0 <= y < b and a != y and not @joins(a, y)) }
 
       if a != b and not @has_edge(a, b) { row.add(b) }
@@ -136,4 +142,23 @@ pub spec fn Graph.joins(self, a: Int, b: Int) -> Bool { row_has(@rows, a, b) }
 
 pub spec fn row_has(rows: [NodeSet], a: Int, b: Int) -> Bool {
   0 <= a < rows.size and rows[a].holds(b)
+}
+
+spec fn are_compact(rows: [NodeSet]) -> Bool {
+  every row in rows { row.is_compact() }
+}
+
+pub proof fn same_edges_are_identical(one: Graph, other: Graph) {
+  require one.node_count() == other.node_count()
+  require every a: Int, b: Int { one.joins(a, b) == other.joins(a, b) }
+
+  claim identical(one, other)
+
+  prove every a in 0..one.rows.size { identical(one.rows[a], other.rows[a]) } by {
+    prove every b: Int { one.rows[a].holds(b) == other.rows[a].holds(b) } by {
+      prove one.joins(a, b) == other.joins(a, b)
+    }
+
+    same_members_are_identical(one.rows[a], other.rows[a])
+  }
 }

@@ -1,6 +1,8 @@
 // A set of nodes, kept as one bit each in blocks of 64. A block is only stored once it has a
 // member, so a sparse set is small, and a dense one is compared 64 nodes at a time.
 
+part proofs/same_sets
+
 import masks
 
 const block_size = 64
@@ -21,6 +23,7 @@ pub type NodeSet { blocks: List<Block> }
 
 pub fn NodeSet.new() -> NodeSet {
   claim every node: Int { not result.holds(node) }
+  claim result.is_compact()
 
   NodeSet { blocks: [] }
 }
@@ -34,6 +37,7 @@ pub fn NodeSet.has(self, node: Size) -> Bool {
 pub fn NodeSet.add(edit self, node: Size) {
   require node < node_limit
   claim every other: Int { @holds(other) == ((old self).holds(other) or other == node) }
+  claim if (old self).is_compact() { @is_compact() }
 
   number = node / block_size
   at = @slot_of(number)
@@ -140,6 +144,10 @@ pub spec fn NodeSet.holds(self, node: Int) -> Bool {
   node >= 0 and any block in @blocks {
     block.number == node / block_size and has_bit(block.bits, node % block_size)
   }
+}
+
+pub spec fn NodeSet.is_compact(self) -> Bool {
+  every block in @blocks { block.bits != 0 }
 }
 
 pub spec fn is_rising(nodes: [Size]) -> Bool {
