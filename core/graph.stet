@@ -34,6 +34,16 @@ pub fn Graph.new(node_count: Size, pairs: [(Int, Int)]) -> Graph fails BadPair {
     }
   }
 
+  claim if fails :unknown_node(at, node) {
+    is_first_bad_pair(node_count, pairs, at)
+      and (node == pairs[at].0 or node == pairs[at].1)
+      and not 0 <= node < node_count
+  }
+
+  claim if fails :same_node(at, node) {
+    is_first_bad_pair(node_count, pairs, at) and pairs[at] == (node, node)
+  }
+
   var builder = Builder { rows: List.filled(node_count, NodeSet()), waiting: [] }
   for at, (a, b) in pairs {
     invariant every (x, y) in pairs[..at] { 0 <= x < node_count and 0 <= y < node_count and x != y }
@@ -142,6 +152,16 @@ pub spec fn Graph.joins(self, a: Int, b: Int) -> Bool { row_has(@rows, a, b) }
 
 pub spec fn row_has(rows: [NodeSet], a: Int, b: Int) -> Bool {
   0 <= a < rows.size and rows[a].holds(b)
+}
+
+pub spec fn is_first_bad_pair(node_count: Int, pairs: [(Int, Int)], at: Int) -> Bool {
+  0 <= at < pairs.size
+    and not is_good_pair(node_count, pairs[at])
+    and every pair in pairs[..at] { is_good_pair(node_count, pair) }
+}
+
+pub spec fn is_good_pair(node_count: Int, pair: (Int, Int)) -> Bool {
+  0 <= pair.0 < node_count and 0 <= pair.1 < node_count and pair.0 != pair.1
 }
 
 spec fn are_compact(rows: [NodeSet]) -> Bool {
