@@ -46,8 +46,6 @@ pub fn Graph.new(node_count: Size, pairs: [(Int, Int)]) -> Graph fails BadPair {
 
   var builder = Builder { rows: List.filled(node_count, NodeSet()), waiting: [] }
   for at, (a, b) in pairs {
-    invariant every (x, y) in pairs[..at] { 0 <= x < node_count and 0 <= y < node_count and x != y }
-    invariant builder.rows.size == node_count and builder.is_valid()
     invariant every x: Int, y: Int {
       builder.has(x, y) == (pairs[..at].has((x, y)) or pairs[..at].has((y, x)))
     }
@@ -85,7 +83,6 @@ fn Builder.finish(take self) -> List<NodeSet> {
   var rows = take @rows, waiting = take @waiting
   waiting.sort_by_int(arc => arc.to)
   for at, arc in waiting {
-    invariant are_compact(rows)
     invariant every a: Int, b: Int {
       row_has(rows, a, b) == (row_has(old @rows, a, b) or waiting[..at].has(Arc { from: a, to: b }))
     }
@@ -135,7 +132,6 @@ pub fn Graph.complement(self) -> Graph {
 
     var row = NodeSet()
     for b in 0..@rows.size {
-      invariant row.is_compact()
       invariant every y: Int { row.holds(y) == (0 <= y < b and a != y and not @joins(a, y)) }
 
       if a != b and not @has_edge(a, b) { row.add(b) }
@@ -175,10 +171,6 @@ pub proof fn same_edges_are_identical(one: Graph, other: Graph) {
   claim identical(one, other)
 
   prove every a in 0..one.rows.size { identical(one.rows[a], other.rows[a]) } by {
-    prove every b: Int { one.rows[a].holds(b) == other.rows[a].holds(b) } by {
-      prove one.joins(a, b) == other.joins(a, b)
-    }
-
     same_members_are_identical(one.rows[a], other.rows[a])
   }
 }

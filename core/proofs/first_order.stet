@@ -36,8 +36,11 @@ proof fn first_difference_rises(
   if trail.arcs.find_where(arc => arc.from == a and arc.to == b) is some(at) {
     agrees_as_on_choice(trail, graph, other, at)
     spec choice = trail.arcs[choice_behind(trail, at)]
-    prove trail.points(choice.from, choice.to)
+
+    // The orders differ on the choice too, so it's no earlier than a–b.
     prove not is_earlier_edge(choice.from, choice.to, a, b)
+
+    // Nor is it later, as it led to a->b. So it's the same edge.
     prove not is_earlier_edge(a, b, choice.from, choice.to)
   }
 }

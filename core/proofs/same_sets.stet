@@ -11,21 +11,20 @@ pub proof fn same_members_are_identical(one: NodeSet, other: NodeSet) {
   prove every block in one.blocks { other.blocks.has(block) } by { shares_block(one, other, block) }
   prove every block in other.blocks { one.blocks.has(block) } by { shares_block(other, one, block) }
 
+  // They have the same blocks, and both are sorted.
   same_members_sorted(one.blocks, other.blocks, (a, b) => a.number < b.number)
 }
 
 // The other set has the block's first member, so it has a block of that number.
 proof fn shares_block(one: NodeSet, other: NodeSet, block: Block) {
-  spec start = block.number * block_size
-
   require one.blocks.has(block), block.bits != 0
   require every node: Int { one.holds(node) == other.holds(node) }
 
   claim other.blocks.has(block)
 
   holds_by_block(one, block, masks.first_set_bit(block.bits))
-  prove other.holds(start + masks.first_set_bit(block.bits))
   if other.blocks.first_where(each => each.number == block.number) is some(twin) {
+    // Each bit of the two blocks stands for the same node.
     prove every k in 0..block_size { has_bit(block.bits, k) == has_bit(twin.bits, k) } by {
       holds_by_block(one, block, k)
       holds_by_block(other, twin, k)
