@@ -64,8 +64,9 @@ data Cost { work: Int, bytes: Int }
 
 fn measure(call: Str, shape: Shape, size: Size) -> Cost {
   line = "{call}(:{shape.name}, {size})"
-  output = exec.output(exec.any_command(["stet", "eval", "test/growth.stet", "--cost", line]))
-  if not output.contains("=> true") { panic("{line} got the wrong answer: {output}") }
+  run = exec.run(exec.any_command(["stet", "eval", "test/growth.stet", "--cost", line]))
+  output = (run.unchecked_output + run.error).utf8_lossy()
+  if run.code() != 0 or not output.contains("=> true") { panic("{line} went wrong: {output}") }
   Cost {
     work: number_before(output, " units of work"),
     bytes: number_before(output, " bytes of heap"),

@@ -2,7 +2,7 @@
 // Pass a whole number to make each graph that many times larger.
 
 import hiddenorder { Graph }
-import ./shapes { Pairs, nested, ring, rising_pairs, shuffled }
+import ./shapes { Pairs, hubs, nested, ring, rising_pairs, shuffled }
 
 fn main() {
   scale = match Env.args() {
@@ -14,6 +14,7 @@ fn main() {
   sparse = shuffled(100_000 * scale)
   time_order("one thing holds the rest", sparse.size, nested(sparse, width: sparse.size))
   time_order("nested folders", sparse.size, nested(sparse, width: 10))
+  time_order("64 things share the rest", sparse.size, hubs(sparse.size).reversed())
   time_odd_ring(sparse.size + 1)
 
   dense = shuffled(1_000 * scale)
