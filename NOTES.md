@@ -11,6 +11,9 @@
 4. I only get a contradiction if no transitive orientation exists.
 5. Each of the two orderings lists every node once, and one node precedes another in both exactly when an edge points that way.
 6. If two such orderings exist, I get them.
+7. When several orders or pairs of lists fit, I get the one that README.md's steps give.
+8. No part of my answer depends on how I list the pairs.
+9. Making a graph and orienting it take memory in proportion to the nodes and pairs, and time roughly in proportion to the nodes, pairs and triangles.
 
 ## Other rules
 - A pair that's given twice, either way round, is one edge.

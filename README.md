@@ -54,27 +54,33 @@ In a chain, each arc forces the next, and the last is the reverse of the first. 
 Reversing every arc rules out the other choice too. The chain in `:order_only` is about the missing edges, so check it against `graph.complement()`. A chain may not be the shortest one.
 
 ## Size
-`orient` takes memory in proportion to the nodes and edges, and its time depends mostly on the edges and triangles. `find_orderings` directs every pair of nodes, however few edges there are, so twice the nodes take four times the memory and about eight times as long. These are from test/large.stet, on one core:
+`Graph.new` and `orient` take memory in proportion to the nodes and pairs, and time roughly in proportion to the nodes, pairs and triangles. `find_orderings` directs every pair of nodes, however few edges there are, so twice the nodes take four times the memory and about eight times as long. These are from test/large.stet, on one core:
 
 | Call | Graph | Time |
 |-|-|-|
 | `orient` | 1,000,000 nested folders, with 5.9 million pairs | 6 s |
+| `orient` | 1,000,000 nodes, each paired with one of 64 others | 0.3 s |
 | `find_orderings` | 1,000 nodes | 0.04 s |
-| `find_orderings` | 5,000 nodes | 3 s |
-| `find_orderings` | 10,000 nodes | 23 to 51 s, and up to 2.2 GB |
+| `find_orderings` | 5,000 nodes | 3 to 5 s |
+| `find_orderings` | 10,000 nodes | 28 to 56 s, and up to 2.3 GB |
 
 ## What's proved
 These hold for every graph. No answer has to be checked as it runs.
-- A graph has exactly the pairs that it was given, and only a bad pair is refused.
+- A graph has exactly the pairs that it was given, and only a bad pair is refused. A `BadPair` names the first bad pair, and a node that's at fault in it.
 - In an order, every edge has exactly one direction, no edge is invented, and two steps imply a direct edge. `arcs()` lists each edge once.
 - Each step of a chain is forced in the graph (for `:order_only`, in its complement), and the chain ends on the reverse of its first arc. `is_contradiction` accepts exactly such chains.
 - If any transitive orientation exists, you get one.
 - Each of the two lists has every node once, and one node precedes another in both exactly when an edge points that way. The same goes for their coordinates.
 - If any two such lists exist, or if both the edges and the missing edges can be oriented, you get two lists.
+- If another order fits too, yours points from lower to higher at the first edge where they differ. The same holds for the way that `first` directs the missing edges. That leaves just one order and one pair of lists.
+- No part of an answer, even a chain, depends on the sequence of the pairs, on which way round they are, or on repeats. It does depend on how the nodes are numbered.
 - Every call ends, and none panics, given enough memory.
 
-## What's only tested
-- Which order you get when several fit, and that it doesn't depend on how the pairs are listed.
-- Which pair a `BadPair` names, and how it and an `Arc` print.
+The proofs say nothing about time or memory, or about which of several valid chains you get.
 
-The tests also check the answers against a plain model of the rules, for every graph of up to six nodes and for random ones of up to 140. The times above are only measured.
+## What's only tested
+- That the four steps in "Which answer you get" arrive at the order and the lists that are proved. A model follows them for every graph of up to six nodes, and for random ones of up to 140.
+- The answers that this page shows, and how a `BadPair` and an `Arc` print.
+- How time and memory grow. test/growth.stet counts the work and the heap bytes at two sizes, on ten shapes of graph for `Graph.new` and `orient`, and on three for `find_orderings`. It fails if either grows over 30% more than "Size" allows. Another shape could do worse, and the times in the table are only measured.
+
+The tests also check the answers against a plain model of the rules, for every graph of up to six nodes and for random ones of up to 140.
