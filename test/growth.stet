@@ -49,7 +49,7 @@ fn Shape.triangles(self, size: Size) -> Int {
   }
 }
 
-// These two are the calls that are measured. Each returns whether it got the right kind of answer.
+// These are the calls that are measured. Each returns whether it got the right kind of answer.
 
 pub fn orients(shape: Shape, size: Size) -> Bool {
   orientation = hiddenorder.orient(Graph.new(size, shape.pairs(size)))
@@ -60,10 +60,14 @@ pub fn finds_lists(shape: Shape, size: Size) -> Bool {
   hiddenorder.find_orderings(Graph.new(size, shape.pairs(size))) is :two_orderings(_, _)
 }
 
+pub fn finds_lists_in_wrappers(size: Size, first_wrapper: Size) -> Bool {
+  graph = Graph.new(size, shapes.wrapped(size, first_wrapper))
+  hiddenorder.find_orderings(graph) is :two_orderings(_, _)
+}
+
 data Cost { work: Int, bytes: Int }
 
-fn measure(call: Str, shape: Shape, size: Size) -> Cost {
-  line = "{call}(:{shape.name}, {size})"
+fn measure(line: Str) -> Cost {
   run = exec.run(exec.any_command(["stet", "eval", "test/growth.stet", "--cost", line]))
   output = (run.unchecked_output + run.error).utf8_lossy()
   if run.code() != 0 or not output.contains("=> true") { panic("{line} went wrong: {output}") }
@@ -101,11 +105,17 @@ fn keeps_pace(title: Str, small: Run, large: Run) -> Bool {
 }
 
 fn orient_run(shape: Shape, size: Size) -> Run {
-  Run { cost: measure("orients", shape, size), allowance: orient_allowance(shape, size) }
+  Run { cost: measure("orients(:{shape.name}, {size})"), allowance: orient_allowance(shape, size) }
 }
 
 fn lists_run(shape: Shape, size: Size) -> Run {
-  Run { cost: measure("finds_lists", shape, size), allowance: lists_allowance(size) }
+  Run { cost: measure("finds_lists(:{shape.name}, {size})"), allowance: lists_allowance(size) }
+}
+
+// Returns whether a graph cost about as much with its nodes numbered another way.
+fn costs_the_same(title: Str, plain: Cost, renumbered: Cost) -> Bool {
+  allowance = Cost { work: 1, bytes: 1 }
+  keeps_pace(title, Run { cost: plain, allowance }, Run { cost: renumbered, allowance })
 }
 
 fn main() -> u8 {
@@ -125,6 +135,10 @@ fn main() -> u8 {
       keeps_pace("find_orderings, {shape.name}", lists_run(shape, 256), lists_run(shape, 1_024))
     )
   }
+
+  wrappers_last = measure("finds_lists_in_wrappers(1_024, 960)")
+  wrappers_first = measure("finds_lists_in_wrappers(1_024, 0)")
+  results.push(costs_the_same("find_orderings, wrappers first", wrappers_last, wrappers_first))
 
   if results.has(false) { 1 } else { 0 }
 }

@@ -40,3 +40,15 @@ pub fn ring(size: Size) -> Pairs { List.filled_by(size, node => (Int(node), (nod
 // Joins each node to one of the first 64. Each of those then has a neighbor in every block of its
 // NodeSet, which is the most blocks that so few edges can fill.
 pub fn hubs(size: Size) -> Pairs { List.filled_by(size - 64, i => (i % 64, i + 64)) }
+
+// 64 wrappers, one inside another, hold all the other nodes. They're numbered from `first`.
+pub fn wrapped(size: Size, first: Size) -> Pairs {
+  var pairs: Pairs = []
+  for wrapper in first..first + 64 {
+    for node in 0..size {
+      if node < first or node > wrapper { pairs.push((wrapper, node)) }
+    }
+  }
+
+  pairs
+}
