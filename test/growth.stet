@@ -1,9 +1,13 @@
 // Checks what README.md says about how time and memory grow. Each shape of graph is tried at two
 // sizes under `stet eval --cost`, which counts work and heap bytes, so a busy machine can't change
 // the result. The counts include making the pairs and the Graph.
+//
+// It also checks that graphs with many triangles cost about the same wherever their nodes fall in
+// the numbering.
 
 import exec
 import hiddenorder { Graph }
+import random
 import ./shapes { Pairs }
 
 // How much more each unit of a graph may cost at the larger size. It allows for binary searches,
@@ -21,6 +25,7 @@ table Shape      | small: Size | large: Size {
   folders        | 8_192       | 131_072
   two_sides      | 256         | 1_024
   full_ranking   | 256         | 1_024
+  random_points  | 256         | 1_024
 }
 
 fn Shape.pairs(self, size: Size) -> Pairs {
@@ -35,6 +40,7 @@ fn Shape.pairs(self, size: Size) -> Pairs {
     :folders => shapes.nested(shapes.shuffled(size), width: 10)
     :two_sides => List.filled_by(size * size / 4, i => (i / (size / 2) * 2, i % (size / 2) * 2 + 1))
     :full_ranking => shapes.rising_pairs(shapes.shuffled(size).sorted())
+    :random_points => shapes.rising_pairs(shapes.shuffled(size))
   }
 }
 
@@ -46,6 +52,8 @@ fn Shape.triangles(self, size: Size) -> Int {
     :folders =>
       @pairs(size).chunks_by(((node, _)) => node).sum(above => above.size * (above.size - 1) / 2)
     :full_ranking => size * (size - 1) * (size - 2) / 6
+    // Three points make one if they rise, which is one of their six orders on average.
+    :random_points => size * (size - 1) * (size - 2) / 36
   }
 }
 
@@ -63,6 +71,14 @@ pub fn finds_lists(shape: Shape, size: Size) -> Bool {
 pub fn finds_lists_in_wrappers(size: Size, first_wrapper: Size) -> Bool {
   graph = Graph.new(size, shapes.wrapped(size, first_wrapper))
   hiddenorder.find_orderings(graph) is :two_orderings(_, _)
+}
+
+// Half of the nodes have no pairs. Each bit of `gaps` puts 64 of those before one group of 64
+// others, and the rest come last.
+pub fn orients_with_gaps(shape: Shape, size: Size, gaps: u16) -> Bool {
+  numbers = shapes.numbers_with_gaps(size, gaps)
+  pairs = shape.pairs(size).map(((a, b)) => (numbers[a], numbers[b]))
+  hiddenorder.orient(Graph.new(2 * size, pairs)) is :transitive(_)
 }
 
 data Cost { work: Int, bytes: Int }
@@ -118,6 +134,25 @@ fn costs_the_same(title: Str, plain: Cost, renumbered: Cost) -> Bool {
   keeps_pace(title, Run { cost: plain, allowance }, Run { cost: renumbered, allowance })
 }
 
+// Tries a gap at the start, in the middle, before every group, and in random places.
+fn ignores_gaps(shape: Shape) -> Bool {
+  var rng = random.new(1)
+  layouts = [0x0001, 0x0100, 0xffff] + List.filled_by(3, _ => rng.below(1 << 16))
+  plain = cost_with_gaps(shape, 0)
+  results = layouts.map(
+    gaps => costs_the_same(
+      "orient, {shape.name}, gaps {gaps.hex(4)}",
+      plain,
+      cost_with_gaps(shape, gaps),
+    )
+  )
+  not results.has(false)
+}
+
+fn cost_with_gaps(shape: Shape, gaps: Int) -> Cost {
+  measure("orients_with_gaps(:{shape.name}, 1_024, {gaps})")
+}
+
 fn main() -> u8 {
   var results = List<Bool>()
   for shape in Shape.all {
@@ -139,6 +174,7 @@ fn main() -> u8 {
   wrappers_last = measure("finds_lists_in_wrappers(1_024, 960)")
   wrappers_first = measure("finds_lists_in_wrappers(1_024, 0)")
   results.push(costs_the_same("find_orderings, wrappers first", wrappers_last, wrappers_first))
+  for shape in [Shape.full_ranking, :random_points] { results.push(ignores_gaps(shape)) }
 
   if results.has(false) { 1 } else { 0 }
 }

@@ -52,3 +52,14 @@ pub fn wrapped(size: Size, first: Size) -> Pairs {
 
   pairs
 }
+
+// Gives each node a new number, skipping 64 before the nth group of 64 if bit n of `gaps` is set.
+pub fn numbers_with_gaps(size: Size, gaps: u16) -> List<Int> {
+  var numbers = List<Int>(), skipped = 0
+  for node in 0..size {
+    if node % 64 == 0 and (gaps >> (node / 64)) & 1 == 1 { skipped += 64 }
+    numbers.push(node + skipped)
+  }
+
+  numbers
+}
