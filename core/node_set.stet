@@ -31,7 +31,9 @@ pub fn NodeSet.new() -> NodeSet {
 pub fn NodeSet.has(self, node: Size) -> Bool {
   claim result == @holds(node)
 
-  @bits_of(node / block_size) & bit_of(node) != 0
+  number = node / block_size
+  at = @slot_of(number)
+  @is_at(at, number) and @blocks[at].bits & bit_of(node) != 0
 }
 
 pub fn NodeSet.add(edit self, node: Size) {
@@ -41,7 +43,7 @@ pub fn NodeSet.add(edit self, node: Size) {
 
   number = node / block_size
   at = @slot_of(number)
-  if at < @blocks.size and @blocks[at].number == number {
+  if @is_at(at, number) {
     @blocks[at].bits |= bit_of(node)
   } else {
     @blocks.insert(at, Block { number, bits: bit_of(node) })
@@ -55,7 +57,7 @@ pub fn NodeSet.remove(edit self, node: Size) {
 
   number = node / block_size
   at = @slot_of(number)
-  if at < @blocks.size and @blocks[at].number == number {
+  if @is_at(at, number) {
     @blocks[at].bits &= ~bit_of(node)
     if @blocks[at].bits == 0 and not @is_large() { _ = @blocks.remove(at) }
   }
@@ -84,9 +86,16 @@ pub fn NodeSet.outside(self, other: NodeSet) -> List<Size> {
   claim every node: Size { result.has(node) == (@holds(node) and not other.holds(node)) }
   claim is_rising(result)
 
-  var nodes = List<Size>()
+  var nodes = List<Size>(), at: Size = 0
   for block in @blocks {
-    bits = block.bits & ~other.bits_of(block.number)
+    // Sets that share many members have runs of the same blocks, so try the next before searching.
+    if not other.is_at(at, block.number) { at = other.slot_of(block.number) }
+    var bits = block.bits
+    if other.is_at(at, block.number) {
+      bits &= ~other.blocks[at].bits
+      at += 1
+    }
+
     push_members(edit nodes, Block { ..block, bits })
   }
 
@@ -124,19 +133,15 @@ fn push_members(edit nodes: List<Size>, block: Block) {
 
 fn bit_of(node: Size) -> u64 { u64(1) << (node % block_size) }
 
-fn NodeSet.bits_of(self, number: Size) -> u64 {
-  claim every node: Size {
-    if node / block_size == number { has_bit(result, node % block_size) == @holds(node) }
-  }
-
-  at = @slot_of(number)
-  if at < @blocks.size and @blocks[at].number == number { @blocks[at].bits } else { 0 }
+// Whether a position holds the block of that number.
+fn NodeSet.is_at(self, at: Size, number: Size) -> Bool {
+  at < @blocks.size and @blocks[at].number == number
 }
 
 // Returns where a block is, or where it would go.
 fn NodeSet.slot_of(self, number: Size) -> Size {
   // A dense set has every block, and needs no search.
-  if number < @blocks.size and @blocks[number].number == number { return number }
+  if @is_at(number, number) { return number }
   @blocks.partition_point(block => block.number < number)
 }
 
