@@ -27,6 +27,8 @@ pub type Finding =
 // Directs the edges so that two steps always imply a direct edge. If that can't be done, it returns
 // a chain of forced choices that ends on the reverse of its first, which `is_contradiction` checks.
 pub fn orient(graph: Graph) -> Orientation {
+  claim never panics
+  claim terminates
   claim if result is :transitive(order) { order.orients(graph) and order.is_first_for(graph) }
   claim if result is :contradiction(chain) { graphs.contradicts(graph, chain) }
   claim if graphs.can_be_oriented(graph) { result is :transitive(_) } by {
@@ -39,6 +41,8 @@ pub fn orient(graph: Graph) -> Orientation {
 // Orients the graph, and finds two lists whose agreements reproduce that order, if any exist. It
 // directs every missing edge too, so its memory grows with the square of the number of nodes.
 pub fn find_orderings(graph: Graph) -> Finding {
+  claim never panics
+  claim terminates
   claim if result is :two_orderings(order, lists) {
     order.orients(graph) and lists.first.size == graph.node_count() and lists.reproduce(order)
   }

@@ -26,6 +26,8 @@ BadPair is Shown {
 
 // Makes a graph of the nodes in `0..node_count`. A pair may be given twice, or either way round.
 pub fn Graph.new(node_count: Size, pairs: [(Int, Int)]) -> Graph fails BadPair {
+  claim never panics
+  claim terminates
   claim succeeds == every (a, b) in pairs { 0 <= a < node_count and 0 <= b < node_count and a != b }
   claim if succeeds { result.node_count() == node_count }
   claim if succeeds {
