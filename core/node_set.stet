@@ -140,8 +140,11 @@ fn NodeSet.is_at(self, at: Size, number: Size) -> Bool {
 
 // Returns where a block is, or where it would go.
 fn NodeSet.slot_of(self, number: Size) -> Size {
-  // A dense set has every block, and needs no search.
+  // There's no need to search if the set has every block before this one, or every one after it.
   if @is_at(number, number) { return number }
+  last = @blocks.last() else return 0
+  from_end = @blocks.size - 1 - (last.number - number)
+  if 0 <= from_end < @blocks.size and @is_at(from_end, number) { return from_end }
   @blocks.partition_point(block => block.number < number)
 }
 
