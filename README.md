@@ -51,10 +51,10 @@ In a chain, each arc forces the next, and the last is the reverse of the first. 
 
     2->3, 2->1, 0->1, 0->4, 3->4, 3->2
 
-Reversing every arc rules out the other choice too. The chain in `:order_only` is about the missing edges, so check it against `graph.complement()`. A chain may not be the shortest one.
+Reversing every arc rules out the other choice too. The chain in `:order_only` is about the missing edges, so check it against `graph.complement()`. A chain may be far longer than the shortest one, since the search stops at the first contradiction that it meets.
 
 ## Size
-`Graph.new` and `orient` take memory in proportion to the nodes and pairs, and time roughly in proportion to the nodes, pairs and triangles. `find_orderings` directs every pair of nodes, however few edges there are, so twice the nodes take four times the memory and about eight times as long. These are from test/large.stet, on one core:
+`Graph.new` and `orient` take memory in proportion to the nodes and pairs, and time roughly in proportion to the nodes, pairs and triangles. `find_orderings` directs every pair of nodes, however few edges there are, so twice the nodes take four times the memory and about eight times as long. 20,000 nodes take 5 GB and several minutes, and running out of memory is a panic, not a failure that you can catch. These are from test/large.stet, on one core:
 
 | Call | Graph | Time |
 |-|-|-|
@@ -62,7 +62,7 @@ Reversing every arc rules out the other choice too. The chain in `:order_only` i
 | `orient` | 1,000,000 nodes, each paired with one of 64 others | 0.3 s |
 | `find_orderings` | 1,000 nodes | 0.04 s |
 | `find_orderings` | 5,000 nodes | 3 to 5 s |
-| `find_orderings` | 10,000 nodes | 28 to 56 s, and up to 2.3 GB |
+| `find_orderings` | 10,000 nodes | 20 to 60 s, and up to 2.3 GB |
 
 ## What's proved
 These hold for every graph. No answer has to be checked as it runs.
@@ -78,9 +78,12 @@ These hold for every graph. No answer has to be checked as it runs.
 
 The proofs say nothing about time or memory, or about which of several valid chains you get.
 
+A program of yours that says `must not panic` or `must terminate` can't be released with this package, because Stet doesn't use a package's claims for those lines. Write `claim never panics` and `claim terminates` on your function that calls it, and Stet proves those. `must only panic explicitly` works too.
+
 ## What's only tested
 - That the four steps in "Which answer you get" arrive at the order and the lists that are proved. A model follows them for every graph of up to six nodes, and for random ones of up to 140.
 - The answers that this page shows, and how a `BadPair` and an `Arc` print.
-- How time and memory grow. test/growth.stet counts the work and the heap bytes at two sizes, on ten shapes of graph for `Graph.new` and `orient`, and on three for `find_orderings`. It fails if either grows over 30% more than "Size" allows. Another shape could do worse, and the times in the table are only measured.
+- How time and memory grow. test/growth.stet counts the work and the heap bytes at two sizes, on eleven shapes of graph for `Graph.new` and `orient`, and on three for `find_orderings`. It fails if either grows over 30% more than "Size" allows. Another shape could do worse, and the times in the table are only measured.
+- That the numbering makes little difference to the time for a graph with many triangles. The same script moves groups of 64 nodes about in three such graphs, and allows 30% more work.
 
 The tests also check the answers against a plain model of the rules, for every graph of up to six nodes and for random ones of up to 140.
