@@ -31,7 +31,12 @@ pub fn Graph.forces(self, chosen: Arc, forced: Arc) -> Bool {
 pub fn Graph.is_contradiction(self, chain: [Arc]) -> Bool {
   claim result == contradicts(self, chain)
 
-  if chain.size < 2 or chain[chain.size - 1] != chain[0].reversed() { return false }
+  chain.size >= 2 and chain[chain.size - 1] == chain[0].reversed() and @forces_each_step(chain)
+}
+
+fn Graph.forces_each_step(self, chain: [Arc]) -> Bool {
+  claim result == is_chain(self, chain)
+
   for at in 1..chain.size {
     if not @forces(chain[at - 1], chain[at]) { return false }
   }

@@ -81,8 +81,7 @@ pub fn is_transitive_orientation(size: Size, pairs: Pairs, arcs: Pairs) -> Bool 
 }
 
 // Each step has to be one whose reverse would make two steps with no direct edge.
-pub fn is_contradiction(pairs: Pairs, chain: Pairs) -> Bool {
-  edges = edge_set(pairs)
+fn is_chain(edges: Set<(Int, Int)>, chain: Pairs) -> Bool {
   for at in 1..chain.size {
     (a, b) = chain[at - 1]
     (c, d) = chain[at]
@@ -91,7 +90,20 @@ pub fn is_contradiction(pairs: Pairs, chain: Pairs) -> Bool {
     if not is_forced { return false }
   }
 
-  chain.first() is some((a, b)) and chain.last() == (b, a) and chain.all(arc => edges.has(arc))
+  chain.all(arc => edges.has(arc))
+}
+
+pub fn is_contradiction(pairs: Pairs, chain: Pairs) -> Bool {
+  is_chain(edge_set(pairs), chain) and chain.first() is some((a, b)) and chain.last() == (b, a)
+}
+
+pub fn is_clash(pairs: Pairs, known: Pairs, chains: [Pairs]) -> Bool {
+  edges = edge_set(pairs)
+  ends = chains.filter_map(chain => chain.last())
+  chains.size >= 2
+    and chains.all(chain => is_chain(edges, chain))
+    and chains.all(chain => chain.first() is some(start) and known.has(start))
+    and ends.map(((_, to)) => to) == (ends[1..] + ends[..1]).map(((from, _)) => from)
 }
 
 // Each edge once, as its lower node and then its higher one, sorted.

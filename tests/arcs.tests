@@ -1,0 +1,6 @@
+// Converts between the package's arcs and the model's pairs.
+
+import hiddenorder { Arc }
+import ./model { Pairs }
+
+pub fn as_arcs(pairs: Pairs) -> List<Arc> { pairs.map(((from, to)) => Arc { from, to }) }
