@@ -12,9 +12,11 @@ import ./core/orientation
 
 pub type Graph = graphs.Graph
 pub type BadPair = graphs.BadPair
+pub type BadDirection = graphs.BadDirection
 pub type Arc = graphs.Arc
 pub type Order = orientation.Order
 pub type Orientation = orientation.Orientation
+pub type GuidedOrientation = orientation.GuidedOrientation
 pub type Orderings = orderings.Orderings
 pub type Point = orderings.Point
 
@@ -77,4 +79,10 @@ pub fn find_orderings(graph: Graph) -> Finding {
       :order_only(order, chain)
     }
   }
+}
+
+// Like `orient`, but the order keeps each known direction. If the graph has orders and none keeps
+// them all, it returns a clash, which `is_clash` checks. It fails if a direction isn't an edge.
+pub fn orient_with(graph: Graph, known: [Arc]) -> GuidedOrientation fails BadDirection {
+  orientation.orient_with(graph, graphs.checked_directions(graph, known))
 }

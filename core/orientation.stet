@@ -5,6 +5,8 @@
 // Unlike Golumbic's method it never removes an edge, so each step of a chain holds in the whole
 // graph.
 
+part guided, clash
+
 import ./graph {
   Arc, Graph, comes_first, contradicts, is_forced, is_transitive_orientation, row_has,
 }
@@ -58,9 +60,8 @@ pub fn orient(graph: Graph) -> Orientation {
   claim if result is :transitive(order) { order.is_first_for(graph) }
   claim if result is :contradiction(chain) { contradicts(graph, chain) }
 
-  rows = graph.neighbors()
-  var search = Search { trail: Trail(), unused_from: rows, unused_into: rows }
-  for from, row in rows {
+  var search = Search(graph)
+  for from, row in graph.neighbors() {
     targets = row.list()
     for at, to in targets {
       invariant search.is_at_rest(graph) and search.trail.has_reached(graph, from)
@@ -88,6 +89,11 @@ pub fn orient(graph: Graph) -> Orientation {
 // An arc from a to b that hasn't been taken is b in `unused_from[a]`, and a in `unused_into[b]`.
 // These shrink as the search goes, so a node with many edges isn't scanned again for each of them.
 type Search { trail: Trail, unused_from: List<NodeSet>, unused_into: List<NodeSet> }
+
+fn Search.new(graph: Graph) -> Search {
+  rows = graph.neighbors()
+  Search { trail: Trail(), unused_from: rows, unused_into: rows }
+}
 
 fn Search.has_taken(self, arc: Arc) -> Bool {
   require 0 <= arc.from < @unused_from.size, 0 <= arc.to < @unused_from.size

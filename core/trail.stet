@@ -53,6 +53,17 @@ pub fn Trail.chain_between(
   head + tail[..tail.size - 1].reversed()
 }
 
+// Returns the chain that led to an arc, starting from one that nothing forced.
+pub fn Trail.chain_to(self, end: Size) -> List<Arc> {
+  var chain: List<Arc> = [@arcs[end]], at = end
+  while @causes[at] != at {
+    at = @causes[at]
+    chain.push(@arcs[at])
+  }
+
+  chain.reversed()
+}
+
 // Each arc is an edge, and is either a free choice or forced by an earlier arc.
 pub spec fn Trail.is_justified(self, graph: Graph) -> Bool {
   every i in 0..@arcs.size {

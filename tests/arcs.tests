@@ -4,3 +4,5 @@ import hiddenorder { Arc }
 import ./model { Pairs }
 
 pub fn as_arcs(pairs: Pairs) -> List<Arc> { pairs.map(((from, to)) => Arc { from, to }) }
+
+pub fn as_pairs(arcs: [Arc]) -> Pairs { arcs.map(arc => (arc.from, arc.to)) }

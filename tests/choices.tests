@@ -69,27 +69,11 @@ test "a hidden order gets what the README's steps give" (
   expect check_by_hand(size, model.agreeing_pairs(size, lists, edit rng))
 }
 
-// A large random order leaves hardly any free choices. So this splits the nodes into groups, orders
-// the groups, and then does the same inside each, where the choices are free again.
-fn nested_orders(nodes: [Int], edit rng: random.Rng) -> Pairs {
-  if nodes.size < 2 { return [] }
-  groups = nodes.chunks(nodes.size.ceil_div(2 + rng.below(4))).map(group => copy group)
-  var pairs: Pairs = []
-  for (i, j) in model.agreeing_pairs(groups.size, 2, edit rng) {
-    for a in groups[i] {
-      for b in groups[j] { pairs.push((a, b)) }
-    }
-  }
-
-  for group in groups { pairs.append(nested_orders(group, edit rng)) }
-  pairs
-}
-
 test "a graph with many free choices gets what the README's steps give" (
   size: NodeCount,
   seed: u64,
 ) {
   var rng = random.new(seed)
   nodes = model.shuffled_nodes(size, edit rng)
-  expect check_by_hand(size, nested_orders(nodes, edit rng))
+  expect check_by_hand(size, model.nested_orders(nodes, edit rng))
 }

@@ -65,6 +65,22 @@ pub fn agreeing_pairs(size: Size, list_count: Size, edit rng: random.Rng) -> Pai
   pairs
 }
 
+// A large random order leaves hardly any free choices. So this splits the nodes into groups, orders
+// the groups, and then does the same inside each, where the choices are free again.
+pub fn nested_orders(nodes: [Int], edit rng: random.Rng) -> Pairs {
+  if nodes.size < 2 { return [] }
+  groups = nodes.chunks(nodes.size.ceil_div(2 + rng.below(4))).map(group => copy group)
+  var pairs: Pairs = []
+  for (i, j) in agreeing_pairs(groups.size, 2, edit rng) {
+    for a in groups[i] {
+      for b in groups[j] { pairs.push((a, b)) }
+    }
+  }
+
+  for group in groups { pairs.append(nested_orders(group, edit rng)) }
+  pairs
+}
+
 pub fn edge_set(pairs: Pairs) -> Set<(Int, Int)> { Set.of(pairs + pairs.map(((a, b)) => (b, a))) }
 
 pub fn is_transitive_orientation(size: Size, pairs: Pairs, arcs: Pairs) -> Bool {
@@ -128,6 +144,27 @@ pub fn first_orientation(size: Size, pairs: Pairs) -> Pairs? {
 
 pub fn can_be_oriented(size: Size, pairs: Pairs) -> Bool {
   first_orientation(size, pairs) is not none
+}
+
+// Every order that keeps the known directions, with its arcs in the sequence of their edges. Of two
+// orders, the one that points from lower to higher where they first differ comes first.
+pub fn orders_keeping(size: Size, pairs: Pairs, known: Pairs) -> List<Pairs> {
+  edges = edge_set(pairs)
+  var orders: List<Pairs> = [[]]
+  for (low, high) in sorted_edges(pairs) {
+    orders = orders.flat_map(arcs => List.filled(1, arcs + [(low, high)]) + [arcs + [(high, low)]])
+
+    // This only saves time, by dropping those with two steps that can no longer get a direct arc.
+    orders.retain(
+      arcs => arcs.all(
+        ((a, b)) => arcs.all(((c, d)) => b != c or edges.has((a, d)) and not arcs.has((d, a)))
+      )
+    )
+  }
+
+  orders.filter(
+    arcs => is_transitive_orientation(size, pairs, arcs) and known.all(arc => arcs.has(arc))
+  )
 }
 
 // Follows the steps in README.md's "Which answer you get", for a graph that has an order. Returns

@@ -1,10 +1,9 @@
-import hiddenorder { Arc, Graph, find_orderings }
+import hiddenorder { Graph, find_orderings }
 import random
+import ./arcs { as_pairs }
 import ./model { Pairs }
 
 type Outcome = two_orderings | order_only | contradiction
-
-fn as_pairs(arcs: [Arc]) -> Pairs { arcs.map(arc => (arc.from, arc.to)) }
 
 // Checks the answer by the model, and returns which kind it was.
 fn outcome(size: Size, pairs: Pairs) -> Outcome {

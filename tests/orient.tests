@@ -1,8 +1,7 @@
-import hiddenorder { Arc, Graph, orient }
+import hiddenorder { Graph, orient }
 import random
+import ./arcs { as_pairs }
 import ./model { Pairs }
-
-fn as_pairs(arcs: [Arc]) -> Pairs { arcs.map(arc => (arc.from, arc.to)) }
 
 // Checks the answer by the model, and returns whether it was an orientation.
 fn is_oriented(size: Size, pairs: Pairs) -> Bool {

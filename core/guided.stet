@@ -1,0 +1,64 @@
+// Finds the first order that keeps some known directions.
+//
+// Following what's forced isn't enough here, since known directions can lead to a cycle of three.
+// So this search also takes the direct edge beside any two steps. If the graph has an order at all,
+// then an edge that's left after that can still point either way, so no choice is ever undone.
+
+part of orientation
+
+pub type GuidedOrientation =
+  | transitive(order: Order)
+  | contradiction(chain: List<Arc>)
+  | clash(chains: List<List<Arc>>)
+
+// `known` has to come from `checked_directions`.
+pub fn orient_with(graph: Graph, known: [Arc]) -> GuidedOrientation {
+  match take orient(graph) {
+    :transitive(_) => {}
+    :contradiction(chain) => return :contradiction(chain)
+  }
+
+  var search = Search(graph)
+  for arc in known {
+    if search.has_taken(arc.reversed()) { return :clash(search.clash_over(graph, known, arc)) }
+    if not search.has_taken(arc) { search.add_with_implied(graph, arc) }
+  }
+
+  search.choose_the_rest(graph)
+  :transitive(Order { later: take search.unused_into })
+}
+
+// Points each edge that's still undirected from its lower node to its higher one.
+fn Search.choose_the_rest(edit self, graph: Graph) {
+  for from, row in graph.neighbors() {
+    for to in row.list() {
+      arc = Arc { from, to }
+      if @has_taken(arc) or @has_taken(arc.reversed()) { continue }
+      @add_with_implied(graph, arc)
+    }
+  }
+}
+
+// Takes an arc, and all that follows from it by forcing or by two steps.
+fn Search.add_with_implied(edit self, graph: Graph, choice: Arc) {
+  var at = @trail.arcs.size
+  @add(graph, choice, cause: at)
+  while at < @trail.arcs.size {
+    @add_implied_by(graph, at)
+    at += 1
+  }
+}
+
+// a->b implies a->c if b and c have no edge, or if b->c has been taken. Those are just the cases
+// where b->c isn't an unused arc, so one scan finds both. It's the same for the arcs that enter b.
+fn Search.add_implied_by(edit self, graph: Graph, cause: Size) {
+  arc = @trail.arcs[cause]
+
+  @unused_from[arc.from].compact()
+  targets = @unused_from[arc.from].outside(@unused_from[arc.to])
+  for to in targets { @add(graph, Arc { ..arc, to }, cause) }
+
+  @unused_into[arc.to].compact()
+  sources = @unused_into[arc.to].outside(@unused_into[arc.from])
+  for from in sources { @add(graph, Arc { ..arc, from }, cause) }
+}

@@ -1,0 +1,103 @@
+// Known directions give what trying every order gives.
+
+import hiddenorder { Graph, orient, orient_with }
+import random
+import ./arcs { as_arcs, as_pairs }
+import ./model { Pairs }
+
+type Outcome = transitive | contradiction | clash
+
+// Checks a clash by the model, and that its size can't outgrow the graph's.
+fn check_clash(size: Size, pairs: Pairs, known: Pairs, chains: List<Pairs>) {
+  expect model.is_clash(pairs, known, chains)
+  expect Graph(size, pairs).is_clash(as_arcs(known), chains.map(as_arcs))
+  arcs = chains[..chains.size - 1].flat_map(chain => copy chain)
+  expect Set.of(arcs).size == arcs.size and chains[chains.size - 1].size == 1
+}
+
+// Checks the answer by the model, and returns which kind it was.
+fn outcome(size: Size, pairs: Pairs, known: Pairs) -> Outcome {
+  graph = Graph(size, pairs)
+  orders = model.orders_keeping(size, pairs, known)
+  match orient_with(graph, as_arcs(known)) {
+    :transitive(order) => {
+      expect as_pairs(order.arcs()) == orders[0].sorted()
+      :transitive
+    }
+    :contradiction(chain) => {
+      expect orient(graph) is :contradiction(plain) and plain == chain
+      :contradiction
+    }
+    :clash(chains) => {
+      expect orders.is_empty() and orient(graph) is :transitive(_)
+      check_clash(size, pairs, known, chains.map(chain => as_pairs(chain)))
+      :clash
+    }
+  }
+}
+
+test "every graph of up to four nodes, with every set of known directions" {
+  set_time_limit(120s)
+  for size in 0..=4 {
+    for number in 0..(1 << model.all_pairs(size).size) {
+      pairs = model.numbered_graph(size, number)
+      var sets: List<Pairs> = [[]]
+      for arc in model.edge_set(pairs) { sets += sets.map(known => known + [arc]) }
+      for known in sets { _ = outcome(size, pairs, known) }
+    }
+  }
+}
+
+// Some of the edges, each pointing either way.
+fn random_directions(pairs: Pairs, count: Int, edit rng: random.Rng) -> Pairs {
+  arcs = model.edge_set(pairs).keys()
+  if arcs.is_empty() { [] } else { List.filled_by(count, _ => arcs[rng.below(arcs.size)]) }
+}
+
+test "graphs of five to seven nodes, with a few known directions" {
+  set_time_limit(120s)
+  var rng = random.new(1), seen = Set<Outcome>()
+  for _ in 0..1_500 {
+    size = 5 + rng.below(3)
+    pairs = model.all_pairs(size).filter(_ => rng.below(3) > 0)
+    seen.add(outcome(size, pairs, random_directions(pairs, rng.below(6), edit rng)))
+  }
+
+  expect seen.size == 3
+}
+
+test "known directions around a loop clash, however long it is" {
+  size = each(3, 4, 7, 70)
+  :clash(chains) = orient_with(Graph(size, model.all_pairs(size)), as_arcs(model.ring(size)))
+    else panic("a loop was kept")
+  expect chains.size == size
+  check_clash(size, model.all_pairs(size), model.ring(size), chains.map(chain => as_pairs(chain)))
+}
+
+type NodeCount = Int where 0 <= it <= 140
+type KnownCount = Int where 0 <= it <= 40
+
+test "a graph with many orders keeps random directions, or shows a clash" (
+  size: NodeCount,
+  count: KnownCount,
+  seed: u64,
+) {
+  var rng = random.new(seed)
+  pairs = model.nested_orders(model.shuffled_nodes(size, edit rng), edit rng)
+  known = random_directions(pairs, count, edit rng)
+  match orient_with(Graph(size, pairs), as_arcs(known)) {
+    :transitive(order) => {
+      expect model.is_transitive_orientation(size, pairs, as_pairs(order.arcs()))
+      expect known.all(((a, b)) => order.precedes(a, b))
+    }
+    :contradiction(_) => panic("the graph has an order")
+    :clash(chains) => check_clash(size, pairs, known, chains.map(chain => as_pairs(chain)))
+  }
+}
+
+test "knowing nothing gives the same order as before" (size: NodeCount, seed: u64) {
+  var rng = random.new(seed)
+  graph = Graph(size, model.nested_orders(model.shuffled_nodes(size, edit rng), edit rng))
+  :transitive(plain) = orient(graph) else panic("the graph has an order")
+  expect orient_with(graph, []) is :transitive(order) and order.arcs() == plain.arcs()
+}
