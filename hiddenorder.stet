@@ -17,6 +17,7 @@ pub type Arc = graphs.Arc
 pub type Order = orientation.Order
 pub type Orientation = orientation.Orientation
 pub type GuidedOrientation = orientation.GuidedOrientation
+pub type Certainty = orientation.Certainty
 pub type Orderings = orderings.Orderings
 pub type Point = orderings.Point
 
@@ -81,8 +82,9 @@ pub fn find_orderings(graph: Graph) -> Finding {
   }
 }
 
-// Like `orient`, but the order keeps each known direction. If the graph has orders and none keeps
-// them all, it returns a clash, which `is_clash` checks. It fails if a direction isn't an edge.
+// Like `orient`, but the order keeps each known direction, and comes with which of its arcs are
+// settled. If the graph has orders and none keeps them all, it returns a clash, which `is_clash`
+// checks. It fails if a direction isn't an edge.
 pub fn orient_with(graph: Graph, known: [Arc]) -> GuidedOrientation fails BadDirection {
   orientation.orient_with(graph, graphs.checked_directions(graph, known))
 }

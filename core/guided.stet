@@ -7,9 +7,21 @@
 part of orientation
 
 pub type GuidedOrientation =
-  | transitive(order: Order)
+  | transitive(order: Order, certainty: Certainty)
   | contradiction(chain: List<Arc>)
   | clash(chains: List<List<Arc>>)
+
+// Says which of an order's arcs follow from the known directions, and where it guessed.
+//
+// An edge is a free choice if it could still point either way, given the known directions and the
+// order's directions on all earlier edges. They're listed by lower node, and then by higher.
+pub type Certainty { settled: Order, pub readonly free_choices: List<Arc> }
+
+// Whether every order that keeps the known directions has this arc.
+pub fn Certainty.is_settled(self, arc: Arc) -> Bool { @settled.precedes(arc.from, arc.to) }
+
+// Returns the settled arcs, sorted by `from` and then by `to`.
+pub fn Certainty.settled_arcs(self) -> List<Arc> { @settled.arcs() }
 
 // `known` has to come from `checked_directions`.
 pub fn orient_with(graph: Graph, known: [Arc]) -> GuidedOrientation {
@@ -24,19 +36,37 @@ pub fn orient_with(graph: Graph, known: [Arc]) -> GuidedOrientation {
     if not search.has_taken(arc) { search.add_with_implied(graph, arc) }
   }
 
-  search.choose_the_rest(graph)
-  :transitive(Order { later: take search.unused_into })
+  settled = search.order_so_far(graph)
+  free_choices = search.choose_the_rest(graph)
+  :transitive(Order { later: take search.unused_into }, Certainty { settled, free_choices })
 }
 
-// Points each edge that's still undirected from its lower node to its higher one.
-fn Search.choose_the_rest(edit self, graph: Graph) {
+// Returns the arcs that have been taken, which may leave some edges undirected.
+fn Search.order_so_far(self, graph: Graph) -> Order {
+  var later = List<NodeSet>()
+  for from, row in graph.neighbors() {
+    var taken = NodeSet()
+    for to in row.outside(@unused_from[from]) { taken.add(to) }
+    later.push(taken)
+  }
+
+  Order { later }
+}
+
+// Points each edge that's still undirected from its lower node to its higher one, and returns those
+// choices.
+fn Search.choose_the_rest(edit self, graph: Graph) -> List<Arc> {
+  var choices = List<Arc>()
   for from, row in graph.neighbors() {
     for to in row.list() {
       arc = Arc { from, to }
       if @has_taken(arc) or @has_taken(arc.reversed()) { continue }
       @add_with_implied(graph, arc)
+      choices.push(arc)
     }
   }
+
+  choices
 }
 
 // Takes an arc, and all that follows from it by forcing or by two steps.

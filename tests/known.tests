@@ -1,6 +1,6 @@
 // Known directions give what trying every order gives.
 
-import hiddenorder { Graph, orient, orient_with }
+import hiddenorder { Arc, Graph, orient, orient_with }
 import random
 import ./arcs { as_arcs, as_pairs }
 import ./model { Pairs }
@@ -20,8 +20,17 @@ fn outcome(size: Size, pairs: Pairs, known: Pairs) -> Outcome {
   graph = Graph(size, pairs)
   orders = model.orders_keeping(size, pairs, known)
   match orient_with(graph, as_arcs(known)) {
-    :transitive(order) => {
+    :transitive(order, certainty) => {
+      settled = model.settled_arcs(orders)
       expect as_pairs(order.arcs()) == orders[0].sorted()
+      expect as_pairs(certainty.settled_arcs()) == settled
+      expect as_pairs(certainty.free_choices) == model.free_choices(orders)
+      for from in -1..=size {
+        for to in -1..=size {
+          expect certainty.is_settled(Arc { from, to }) == settled.has((from, to))
+        }
+      }
+
       :transitive
     }
     :contradiction(chain) => {
@@ -86,9 +95,17 @@ test "a graph with many orders keeps random directions, or shows a clash" (
   pairs = model.nested_orders(model.shuffled_nodes(size, edit rng), edit rng)
   known = random_directions(pairs, count, edit rng)
   match orient_with(Graph(size, pairs), as_arcs(known)) {
-    :transitive(order) => {
+    :transitive(order, certainty) => {
       expect model.is_transitive_orientation(size, pairs, as_pairs(order.arcs()))
       expect known.all(((a, b)) => order.precedes(a, b))
+
+      // Knowing the free choices too gives the same order, with everything settled.
+      :transitive(same, sure) = orient_with(
+        Graph(size, pairs),
+        as_arcs(known) + certainty.free_choices,
+      ) else panic("the order keeps its own choices")
+      expect same.arcs() == order.arcs() and sure.settled_arcs() == order.arcs()
+      expect sure.free_choices.is_empty()
     }
     :contradiction(_) => panic("the graph has an order")
     :clash(chains) => check_clash(size, pairs, known, chains.map(chain => as_pairs(chain)))
@@ -99,5 +116,36 @@ test "knowing nothing gives the same order as before" (size: NodeCount, seed: u6
   var rng = random.new(seed)
   graph = Graph(size, model.nested_orders(model.shuffled_nodes(size, edit rng), edit rng))
   :transitive(plain) = orient(graph) else panic("the graph has an order")
-  expect orient_with(graph, []) is :transitive(order) and order.arcs() == plain.arcs()
+  :transitive(order, certainty) = orient_with(graph, []) else panic("nothing can clash")
+  expect order.arcs() == plain.arcs() and certainty.settled_arcs().is_empty()
+}
+
+// Looks up the first free choice until none is left. No arc may ever be settled the wrong way.
+fn recovered(size: Size, truth: Pairs) -> Pairs {
+  graph = Graph(size, truth)
+  true_arcs = Set.of(as_arcs(truth))
+  var known = List<Arc>()
+  loop {
+    :transitive(order, certainty) = orient_with(graph, known) else panic("the truth clashed")
+    expect certainty.settled_arcs().all(arc => true_arcs.has(arc))
+    guess = certainty.free_choices.first() else return as_pairs(order.arcs())
+    expect not known.has(guess) and not known.has(guess.reversed())
+    known.push(if true_arcs.has(guess) { guess } else { guess.reversed() })
+  }
+}
+
+test "looking up the free choices finds the true order of 200 trees of 50 folders" {
+  set_time_limit(120s)
+  var rng = random.new(1)
+  for _ in 0..200 {
+    var truth: Pairs = []
+    for folder in 1..50 {
+      parent = rng.below(folder)
+      truth += truth.filter(((inner, _)) => inner == parent).map(((_, outer)) => (folder, outer))
+      truth.push((folder, parent))
+    }
+
+    truth = model.renumbered(50, truth, edit rng)
+    expect recovered(50, truth) == truth.sorted()
+  }
 }

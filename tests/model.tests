@@ -167,6 +167,22 @@ pub fn orders_keeping(size: Size, pairs: Pairs, known: Pairs) -> List<Pairs> {
   )
 }
 
+// The arcs that all these orders have, sorted.
+pub fn settled_arcs(orders: [Pairs]) -> Pairs {
+  orders[0].filter(arc => orders.all(order => order.has(arc))).sorted()
+}
+
+// The arcs of the first order that another reverses, while it agrees on all earlier edges.
+pub fn free_choices(orders: [Pairs]) -> Pairs {
+  first = orders[0]
+  var choices: Pairs = []
+  for at, arc in first {
+    if orders.any(other => other[..at] == first[..at] and other[at] != arc) { choices.push(arc) }
+  }
+
+  choices
+}
+
 // Follows the steps in README.md's "Which answer you get", for a graph that has an order. Returns
 // the arcs, sorted.
 pub fn order_by_hand(size: Size, pairs: Pairs) -> Pairs {
