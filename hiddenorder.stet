@@ -27,6 +27,13 @@ pub type Finding =
   | order_only(order: Order, chain: List<Arc>)
   | contradiction(chain: List<Arc>)
 
+// A Finding, for a call that was given known directions.
+pub type GuidedFinding =
+  | two_orderings(order: Order, certainty: Certainty, lists: Orderings)
+  | order_only(order: Order, certainty: Certainty, chain: List<Arc>)
+  | contradiction(chain: List<Arc>)
+  | clash(chains: List<List<Arc>>)
+
 // Directs the edges so that two steps always imply a direct edge. If that can't be done, it returns
 // a chain of forced choices that ends on the reverse of its first, which `is_contradiction` checks.
 pub fn orient(graph: Graph) -> Orientation {
@@ -87,4 +94,19 @@ pub fn find_orderings(graph: Graph) -> Finding {
 // checks. It fails if a direction isn't an edge.
 pub fn orient_with(graph: Graph, known: [Arc]) -> GuidedOrientation fails BadDirection {
   orientation.orient_with(graph, graphs.checked_directions(graph, known))
+}
+
+// Like `find_orderings`, but the lists reproduce the order that `orient_with` gives.
+pub fn find_orderings_with(graph: Graph, known: [Arc]) -> GuidedFinding fails BadDirection {
+  (order, certainty) = match take orient_with(graph, known) {
+    :transitive(found, marks) => (found, marks)
+    :contradiction(chain) => return :contradiction(chain)
+    :clash(chains) => return :clash(chains)
+  }
+
+  match take orient(graph.complement()) {
+    :transitive(missing) =>
+      :two_orderings(order, certainty, orderings.combine(graph, order, missing))
+    :contradiction(chain) => :order_only(order, certainty, chain)
+  }
 }

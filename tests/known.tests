@@ -1,6 +1,6 @@
 // Known directions give what trying every order gives.
 
-import hiddenorder { Arc, Graph, orient, orient_with }
+import hiddenorder { Arc, Graph, find_orderings, find_orderings_with, orient, orient_with }
 import random
 import ./arcs { as_arcs, as_pairs }
 import ./model { Pairs }
@@ -15,9 +15,29 @@ fn check_clash(size: Size, pairs: Pairs, known: Pairs, chains: List<Pairs>) {
   expect Set.of(arcs).size == arcs.size and chains[chains.size - 1].size == 1
 }
 
+// Asking for two lists gives the same answer, and treats the missing edges as it always has.
+fn check_lists(size: Size, pairs: Pairs, known: Pairs) {
+  graph = Graph(size, pairs)
+  orientation = orient_with(graph, as_arcs(known))
+  match find_orderings_with(graph, as_arcs(known)) {
+    :two_orderings(order, certainty, lists) => {
+      expect orientation == :transitive(order, certainty)
+      expect (lists.first, lists.second) == model.lists_for(size, as_pairs(order.arcs()))
+      expect model.agreements(lists.first, lists.second) == as_pairs(order.arcs())
+    }
+    :order_only(order, certainty, chain) => {
+      expect orientation == :transitive(order, certainty)
+      expect find_orderings(graph) is :order_only(_, plain) and plain == chain
+    }
+    :contradiction(chain) => expect orientation == :contradiction(chain)
+    :clash(chains) => expect orientation == :clash(chains)
+  }
+}
+
 // Checks the answer by the model, and returns which kind it was.
 fn outcome(size: Size, pairs: Pairs, known: Pairs) -> Outcome {
   graph = Graph(size, pairs)
+  check_lists(size, pairs, known)
   orders = model.orders_keeping(size, pairs, known)
   match orient_with(graph, as_arcs(known)) {
     :transitive(order, certainty) => {
@@ -94,6 +114,7 @@ test "a graph with many orders keeps random directions, or shows a clash" (
   var rng = random.new(seed)
   pairs = model.nested_orders(model.shuffled_nodes(size, edit rng), edit rng)
   known = random_directions(pairs, count, edit rng)
+  check_lists(size, pairs, known)
   match orient_with(Graph(size, pairs), as_arcs(known)) {
     :transitive(order, certainty) => {
       expect model.is_transitive_orientation(size, pairs, as_pairs(order.arcs()))
@@ -118,6 +139,21 @@ test "knowing nothing gives the same order as before" (size: NodeCount, seed: u6
   :transitive(plain) = orient(graph) else panic("the graph has an order")
   :transitive(order, certainty) = orient_with(graph, []) else panic("nothing can clash")
   expect order.arcs() == plain.arcs() and certainty.settled_arcs().is_empty()
+}
+
+test "no answer depends on the sequence of the known directions, or on repeats" (
+  size: NodeCount,
+  count: KnownCount,
+  seed: u64,
+) {
+  var rng = random.new(seed)
+  pairs = model.nested_orders(model.shuffled_nodes(size, edit rng), edit rng)
+  graph = Graph(size, pairs)
+  known = as_arcs(random_directions(pairs, count, edit rng))
+  var mixed = known.flat_map(arc => List.filled(1 + rng.below(3), arc))
+  rng.shuffle(edit mixed)
+  expect orient_with(graph, mixed) == orient_with(graph, known)
+  expect find_orderings_with(graph, mixed) == find_orderings_with(graph, known)
 }
 
 // Looks up the first free choice until none is left. No arc may ever be settled the wrong way.

@@ -206,8 +206,12 @@ pub fn order_by_hand(size: Size, pairs: Pairs) -> Pairs {
 
 // The two lists that the same section gives, for a graph that has them.
 pub fn lists_by_hand(size: Size, pairs: Pairs) -> (List<Int>, List<Int>) {
-  order = order_by_hand(size, pairs)
-  missing = order_by_hand(size, missing_pairs(size, pairs))
+  lists_for(size, order_by_hand(size, pairs))
+}
+
+// The two lists that reproduce an order, and direct its missing edges by those steps.
+pub fn lists_for(size: Size, order: Pairs) -> (List<Int>, List<Int>) {
+  missing = order_by_hand(size, missing_pairs(size, order))
   (
     list_following(size, order + missing),
     list_following(size, order + missing.map(((a, b)) => (b, a))),
