@@ -6,7 +6,7 @@
 // the numbering.
 
 import exec
-import hiddenorder { Graph }
+import hiddenorder { Arc, Graph }
 import random
 import ./shapes { Pairs }
 
@@ -57,11 +57,45 @@ fn Shape.triangles(self, size: Size) -> Int {
   }
 }
 
+// What the caller knows: no directions, all those of an order, or both ways of every edge.
+type Knowledge = no_arcs | every_arc | both_ways
+
+fn Knowledge.arcs(self, graph: Graph, pairs: Pairs) -> List<Arc> {
+  if self is :no_arcs { return [] }
+  var rng = random.new(1)
+  var arcs = match hiddenorder.orient(graph) {
+    :transitive(order) => order.arcs().map(arc => arc.reversed())
+    :contradiction(_) => pairs.map(((from, to)) => Arc { from, to })
+  }
+
+  if self is :both_ways { arcs += arcs.map(arc => arc.reversed()) }
+  rng.shuffle(edit arcs)
+  arcs
+}
+
 // These are the calls that are measured. Each returns whether it got the right kind of answer.
 
 pub fn orients(shape: Shape, size: Size) -> Bool {
   orientation = hiddenorder.orient(Graph.new(size, shape.pairs(size)))
   (orientation is :contradiction(_)) == (shape is :odd_ring)
+}
+
+pub fn orients_with(shape: Shape, size: Size, knowledge: Knowledge) -> Bool {
+  pairs = shape.pairs(size)
+  graph = Graph.new(size, pairs)
+  known = knowledge.arcs(graph, pairs)
+  match hiddenorder.orient_with(graph, known) {
+    :transitive(_, certainty) => certainty.settled_arcs().size == known.size
+    :contradiction(_) => shape is :odd_ring
+    :clash(chains) => knowledge is :both_ways and graph.is_clash(known, chains)
+  }
+}
+
+pub fn finds_lists_with(shape: Shape, size: Size) -> Bool {
+  pairs = shape.pairs(size)
+  graph = Graph.new(size, pairs)
+  known = Knowledge.every_arc.arcs(graph, pairs)
+  hiddenorder.find_orderings_with(graph, known) is :two_orderings(_, _, _)
 }
 
 pub fn finds_lists(shape: Shape, size: Size) -> Bool {
@@ -75,10 +109,17 @@ pub fn finds_lists_in_wrappers(size: Size, first_wrapper: Size) -> Bool {
 
 // Half of the nodes have no pairs. Each bit of `gaps` puts 64 of those before one group of 64
 // others, and the rest come last.
-pub fn orients_with_gaps(shape: Shape, size: Size, gaps: u16) -> Bool {
+fn graph_with_gaps(shape: Shape, size: Size, gaps: u16) -> Graph {
   numbers = shapes.numbers_with_gaps(size, gaps)
-  pairs = shape.pairs(size).map(((a, b)) => (numbers[a], numbers[b]))
-  hiddenorder.orient(Graph.new(2 * size, pairs)) is :transitive(_)
+  Graph.new(2 * size, shape.pairs(size).map(((a, b)) => (numbers[a], numbers[b])))
+}
+
+pub fn orients_with_gaps(shape: Shape, size: Size, gaps: u16) -> Bool {
+  hiddenorder.orient(graph_with_gaps(shape, size, gaps)) is :transitive(_)
+}
+
+pub fn marks_guesses_with_gaps(shape: Shape, size: Size, gaps: u16) -> Bool {
+  hiddenorder.orient_with(graph_with_gaps(shape, size, gaps), []) is :transitive(_, _)
 }
 
 data Cost { work: Int, bytes: Int }
@@ -124,8 +165,16 @@ fn orient_run(shape: Shape, size: Size) -> Run {
   Run { cost: measure("orients(:{shape.name}, {size})"), allowance: orient_allowance(shape, size) }
 }
 
-fn lists_run(shape: Shape, size: Size) -> Run {
-  Run { cost: measure("finds_lists(:{shape.name}, {size})"), allowance: lists_allowance(size) }
+// There are at most two known directions for each pair, so the same allowance covers them.
+fn guided_run(shape: Shape, size: Size, knowledge: Knowledge) -> Run {
+  Run {
+    cost: measure("orients_with(:{shape.name}, {size}, :{knowledge.name})"),
+    allowance: orient_allowance(shape, size),
+  }
+}
+
+fn lists_run(call: Str, shape: Shape, size: Size) -> Run {
+  Run { cost: measure("{call}(:{shape.name}, {size})"), allowance: lists_allowance(size) }
 }
 
 // Returns whether a graph cost about as much with its nodes numbered another way.
@@ -135,22 +184,22 @@ fn costs_the_same(title: Str, plain: Cost, renumbered: Cost) -> Bool {
 }
 
 // Tries a gap at the start, in the middle, before every group, and in random places.
-fn ignores_gaps(shape: Shape) -> Bool {
+fn ignores_gaps(call: Str, shape: Shape) -> Bool {
   var rng = random.new(1)
   layouts = [0x0001, 0x0100, 0xffff] + List.filled_by(3, _ => rng.below(1 << 16))
-  plain = cost_with_gaps(shape, 0)
+  plain = cost_with_gaps(call, shape, 0)
   results = layouts.map(
     gaps => costs_the_same(
-      "orient, {shape.name}, gaps {gaps.hex(4)}",
+      "{call}, {shape.name}, gaps {gaps.hex(4)}",
       plain,
-      cost_with_gaps(shape, gaps),
+      cost_with_gaps(call, shape, gaps),
     )
   )
   not results.has(false)
 }
 
-fn cost_with_gaps(shape: Shape, gaps: Int) -> Cost {
-  measure("orients_with_gaps(:{shape.name}, 1_024, {gaps})")
+fn cost_with_gaps(call: Str, shape: Shape, gaps: Int) -> Cost {
+  measure("{call}(:{shape.name}, 1_024, {gaps})")
 }
 
 fn main() -> u8 {
@@ -163,18 +212,32 @@ fn main() -> u8 {
         orient_run(shape, shape.large),
       )
     )
+
+    for knowledge in Knowledge.all {
+      results.push(
+        keeps_pace(
+          "orient_with, {shape.name}, {knowledge.name}",
+          guided_run(shape, shape.small, knowledge),
+          guided_run(shape, shape.large, knowledge),
+        )
+      )
+    }
   }
 
   for shape in [Shape.no_edges, :folders, :full_ranking] {
-    results.push(
-      keeps_pace("find_orderings, {shape.name}", lists_run(shape, 256), lists_run(shape, 1_024))
-    )
+    for call in ["finds_lists", "finds_lists_with"] {
+      small = lists_run(call, shape, 256)
+      results.push(keeps_pace("{call}, {shape.name}", small, lists_run(call, shape, 1_024)))
+    }
   }
 
   wrappers_last = measure("finds_lists_in_wrappers(1_024, 960)")
   wrappers_first = measure("finds_lists_in_wrappers(1_024, 0)")
   results.push(costs_the_same("find_orderings, wrappers first", wrappers_last, wrappers_first))
-  for shape in [Shape.full_ranking, :random_points] { results.push(ignores_gaps(shape)) }
+  for shape in [Shape.full_ranking, :random_points] {
+    results.push(ignores_gaps("orients_with_gaps", shape))
+    results.push(ignores_gaps("marks_guesses_with_gaps", shape))
+  }
 
   if results.has(false) { 1 } else { 0 }
 }

@@ -1,7 +1,7 @@
 // Times the package on large graphs of several shapes, and checks each answer's kind and size.
 // Pass a whole number to make each graph that many times larger.
 
-import hiddenorder { Graph }
+import hiddenorder { Arc, Graph }
 import ./shapes { Pairs, hubs, nested, ring, rising_pairs, shuffled }
 
 fn main() {
@@ -21,6 +21,7 @@ fn main() {
   time_lists("nested folders", dense.size, nested(dense, width: 10))
   time_lists("random points", dense.size, rising_pairs(dense))
   time_lists("a full ranking", dense.size, rising_pairs(dense.sorted()))
+  time_loop(dense.size)
 }
 
 fn time_order(shape: Str, size: Size, pairs: Pairs) {
@@ -28,6 +29,28 @@ fn time_order(shape: Str, size: Size, pairs: Pairs) {
   :transitive(order) = hiddenorder.orient(Graph.new(size, pairs)) else panic("no order was found")
   report("orient", shape, size, pairs, start)
   if order.arcs().size != pairs.size { panic("an edge was lost or invented") }
+
+  known = mirror_of_half(order.arcs())
+  restart = Clock.monotonic()
+  :transitive(kept, _) =
+    hiddenorder.orient_with(Graph.new(size, pairs), known) else panic("the mirror wasn't kept")
+  report("orient_with", shape, size, pairs, restart)
+  if not known.all(arc => kept.precedes(arc.from, arc.to)) { panic("a direction was lost") }
+}
+
+// Some directions to know, which aren't those that the package would guess.
+fn mirror_of_half(arcs: [Arc]) -> List<Arc> { arcs[..arcs.size / 2].map(arc => arc.reversed()) }
+
+// The known directions go once round all the nodes of a full ranking.
+fn time_loop(size: Size) {
+  nodes = shuffled(size)
+  pairs = rising_pairs(nodes.sorted())
+  known = ring(size).map(((a, b)) => Arc { from: nodes[a], to: nodes[b] })
+  start = Clock.monotonic()
+  graph = Graph.new(size, pairs)
+  :clash(chains) = hiddenorder.orient_with(graph, known) else panic("a loop was kept")
+  report("orient_with", "a loop of directions", size, pairs, start)
+  if chains.size != size or not graph.is_clash(known, chains) { panic("the clash is wrong") }
 }
 
 fn time_odd_ring(size: Size) {
@@ -42,11 +65,23 @@ fn time_odd_ring(size: Size) {
 fn time_lists(shape: Str, size: Size, pairs: Pairs) {
   start = Clock.monotonic()
   finding = hiddenorder.find_orderings(Graph.new(size, pairs))
-  :two_orderings(_, lists) = finding else panic("no lists were found")
+  :two_orderings(order, lists) = finding else panic("no lists were found")
   report("find_orderings", shape, size, pairs, start)
   agreements =
     rising_pairs(lists.coordinates().sorted_by(point => point.x).map(point => Int(point.y)))
   if agreements.size != pairs.size { panic("the lists agree on the wrong number of pairs") }
+
+  known = mirror_of_half(order.arcs())
+  restart = Clock.monotonic()
+  :two_orderings(_, _, guided) = hiddenorder.find_orderings_with(Graph.new(size, pairs), known)
+    else panic("no lists were found for the mirror")
+  report("find_orderings_with", shape, size, pairs, restart)
+  points = guided.coordinates()
+  if not known.all(
+    arc => points[arc.from].x < points[arc.to].x and points[arc.from].y < points[arc.to].y
+  ) {
+    panic("a direction was lost")
+  }
 }
 
 fn report(call: Str, shape: Str, size: Size, pairs: Pairs, start: MonotonicTime) {
