@@ -22,6 +22,14 @@ BadDirection is Shown {
 // Checks that each direction is an edge, and returns them sorted and without repeats, so that no
 // answer can depend on how they were listed.
 pub fn checked_directions(graph: Graph, known: [Arc]) -> List<Arc> fails BadDirection {
+  claim never panics
+  claim terminates
+  claim succeeds == are_edges(graph, known)
+  claim if fails problem { names_first_bad_direction(problem, graph, known) }
+  claim if succeeds {
+    is_sorted_without_repeats(result) and have_same_arcs(result, known)
+  }
+
   for at, arc in known {
     if not 0 <= arc.from < graph.node_count() { fail :unknown_node(at, arc, arc.from) }
     if not 0 <= arc.to < graph.node_count() { fail :unknown_node(at, arc, arc.to) }
@@ -39,6 +47,8 @@ pub fn checked_directions(graph: Graph, known: [Arc]) -> List<Arc> fails BadDire
 // Whether the chains show that no order keeps the known directions. There are two or more, each
 // starts at a known direction, each arc forces the next, and their last arcs form a loop.
 pub fn Graph.is_clash(self, known: [Arc], chains: [List<Arc>]) -> Bool {
+  claim result == clashes(self, known, chains)
+
   if chains.size < 2 { return false }
   starts = Set.of(known)
   for chain in chains {
@@ -52,4 +62,85 @@ pub fn Graph.is_clash(self, known: [Arc], chains: [List<Arc>]) -> Bool {
   }
 
   true
+}
+
+// The claims are written in these terms.
+
+pub spec fn has_arc(arcs: [Arc], from: Int, to: Int) -> Bool { arcs.has(Arc { from, to }) }
+
+pub spec fn keeps(arcs: [Arc], known: [Arc]) -> Bool {
+  every arc in known { arcs.has(arc) }
+}
+
+pub spec fn have_same_arcs(one: [Arc], other: [Arc]) -> Bool {
+  keeps(one, other) and keeps(other, one)
+}
+
+pub spec fn are_edges(graph: Graph, arcs: [Arc]) -> Bool {
+  every arc in arcs { graph.joins(arc.from, arc.to) }
+}
+
+pub spec fn is_sorted_without_repeats(arcs: [Arc]) -> Bool {
+  every j in 0..arcs.size {
+    every i in 0..j {
+      arcs[i].from < arcs[j].from or arcs[i].from == arcs[j].from and arcs[i].to < arcs[j].to
+    }
+  }
+}
+
+pub spec fn names_first_bad_direction(problem: BadDirection, graph: Graph, known: [Arc]) -> Bool {
+  nodes = graph.node_count()
+  match problem {
+    :unknown_node(at, arc, node) => is_first_bad_direction(graph, known, at, arc)
+      and (node == arc.from or node == arc.to)
+      and not 0 <= node < nodes
+    :same_node(at, arc) =>
+      is_first_bad_direction(graph, known, at, arc) and 0 <= arc.from < nodes and arc.from == arc.to
+    :no_edge(at, arc) =>
+      is_first_bad_direction(graph, known, at, arc) and is_good_pair(nodes, (arc.from, arc.to))
+  }
+}
+
+pub spec fn is_first_bad_direction(graph: Graph, known: [Arc], at: Int, arc: Arc) -> Bool {
+  0 <= at < known.size
+    and known[at] == arc
+    and not graph.joins(arc.from, arc.to)
+    and are_edges(graph, known[..at])
+}
+
+pub spec fn is_order(graph: Graph, arcs: [Arc]) -> Bool {
+  is_transitive_orientation(graph, (from, to) => arcs.has(Arc { from, to }))
+}
+
+// The arcs are an order that keeps the known directions.
+pub spec fn fits(graph: Graph, known: [Arc], arcs: [Arc]) -> Bool {
+  is_order(graph, arcs) and keeps(arcs, known)
+}
+
+pub spec fn can_be_kept(graph: Graph, known: [Arc]) -> Bool {
+  any arcs: List<Arc> { fits(graph, known, arcs) }
+}
+
+// Some order that keeps the known directions points from a to b.
+pub spec fn can_point(graph: Graph, known: [Arc], a: Int, b: Int) -> Bool {
+  any arcs: List<Arc> { fits(graph, known, arcs) and has_arc(arcs, a, b) }
+}
+
+pub spec fn is_chain_from_known(graph: Graph, known: [Arc], chain: [Arc]) -> Bool {
+  chain.size >= 1
+    and known.has(chain[0])
+    and graph.joins(chain[0].from, chain[0].to)
+    and is_chain(graph, chain)
+}
+
+// The last arc of one chain points to the node that the last arc of the next points from.
+pub spec fn meets(chain: [Arc], next: [Arc]) -> Bool {
+  chain.size >= 1 and next.size >= 1 and chain[chain.size - 1].to == next[next.size - 1].from
+}
+
+pub spec fn clashes(graph: Graph, known: [Arc], chains: [List<Arc>]) -> Bool {
+  chains.size >= 2
+    and (every chain in chains { is_chain_from_known(graph, known, chain) })
+    and (every at in 1..chains.size { meets(chains[at - 1], chains[at]) })
+    and meets(chains[chains.size - 1], chains[0])
 }

@@ -8,7 +8,8 @@
 part guided, clash
 
 import ./graph {
-  Arc, Graph, comes_first, contradicts, is_forced, is_transitive_orientation, row_has,
+  Arc, Graph, comes_first, contradicts, is_forced, is_sorted_without_repeats,
+  is_transitive_orientation, row_has,
 }
 import ./node_set { NodeSet }
 import ./trail as trails { Trail }
@@ -207,14 +208,6 @@ pub spec fn Order.orients(self, graph: Graph) -> Bool {
 // Of all the orders that fit, this is the one that points its earliest edges from lower to higher.
 pub spec fn Order.is_first_for(self, graph: Graph) -> Bool {
   comes_first(graph, (a, b) => @points(a, b))
-}
-
-pub spec fn is_sorted_without_repeats(arcs: [Arc]) -> Bool {
-  every j in 0..arcs.size {
-    every i in 0..j {
-      arcs[i].from < arcs[j].from or arcs[i].from == arcs[j].from and arcs[i].to < arcs[j].to
-    }
-  }
 }
 
 // The sets of unused arcs agree with the trail, which has no arc twice.
