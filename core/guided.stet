@@ -71,24 +71,71 @@ fn Search.choose_the_rest(edit self, graph: Graph) -> List<Arc> {
 
 // Takes an arc, and all that follows from it by forcing or by two steps.
 fn Search.add_with_implied(edit self, graph: Graph, choice: Arc) {
+  spec before = (old @trail).arcs
+
+  proved require @matches(graph) and is_open(graph, @trail.arcs, choice)
+  claim @matches(graph) and adds_choice(graph, before, choice, @trail.arcs)
+
   var at = @trail.arcs.size
   @add(graph, choice, cause: at)
+  proof starts_following(graph, before, choice, @trail.arcs)
   while at < @trail.arcs.size {
+    decreases graph.node_count() * graph.node_count() - at
+    invariant @matches(graph) and is_following(graph, before, choice, @trail.arcs, at)
+
+    proof trails.has_limited_size(@trail, graph)
+    spec so_far = @trail.arcs
     @add_implied_by(graph, at)
+    proof keeps_following(graph, before, choice, so_far, @trail.arcs, at)
     at += 1
   }
+
+  proof ends_following(graph, before, choice, @trail.arcs)
 }
 
 // a->b implies a->c if b and c have no edge, or if b->c has been taken. Those are just the cases
 // where b->c isn't an unused arc, so one scan finds both. It's the same for the arcs that enter b.
 fn Search.add_implied_by(edit self, graph: Graph, cause: Size) {
+  spec before = old @trail
+
+  proved require @matches(graph) and are_edges(graph, @trail.arcs) and cause < @trail.arcs.size
+  claim @matches(graph) and adds_next(graph, before.arcs, cause, @trail.arcs)
+
   arc = @trail.arcs[cause]
+  prove @trail.points(arc.from, arc.to) and graph.joins(arc.from, arc.to)
 
   @unused_from[arc.from].compact()
   targets = @unused_from[arc.from].outside(@unused_from[arc.to])
-  for to in targets { @add(graph, Arc { ..arc, to }, cause) }
+  for at, to in targets {
+    invariant @matches(graph) and @trail.extends(before)
+    invariant every a: Int, b: Int {
+      @trail.points(a, b)
+        == (before.points(a, b) or a == arc.from and any i in 0..at { targets[i] == b })
+    }
+
+    @add(graph, Arc { ..arc, to }, cause)
+  }
+
+  spec middle = @trail
+  prove every a: Int, b: Int {
+    middle.points(a, b)
+      == (before.points(a, b) or a == arc.from and is_next(graph, before.arcs, arc, a, b))
+  }
 
   @unused_into[arc.to].compact()
   sources = @unused_into[arc.to].outside(@unused_into[arc.from])
-  for from in sources { @add(graph, Arc { ..arc, from }, cause) }
+  for at, from in sources {
+    invariant @matches(graph) and @trail.extends(before)
+    invariant every a: Int, b: Int {
+      @trail.points(a, b)
+        == (middle.points(a, b) or b == arc.to and any i in 0..at { sources[i] == a })
+    }
+
+    @add(graph, Arc { ..arc, from }, cause)
+  }
+
+  prove every a: Int, b: Int {
+    @trail.points(a, b)
+      == (middle.points(a, b) or b == arc.to and is_next(graph, before.arcs, arc, a, b))
+  }
 }

@@ -5,13 +5,14 @@
 // Unlike Golumbic's method it never removes an edge, so each step of a chain holds in the whole
 // graph.
 
-part guided, clash
+part guided, clash, proofs/implied
 
 import ./graph {
-  Arc, Graph, comes_first, contradicts, is_forced, is_sorted_without_repeats,
-  is_transitive_orientation, row_has,
+  Arc, Graph, are_edges, has_arc, keeps, comes_first, contradicts, is_forced,
+  is_sorted_without_repeats, is_transitive_orientation, row_has,
 }
 import ./node_set { NodeSet }
+import ./partial { adds_choice, is_consistent, is_implied, is_open }
 import ./trail as trails { Trail }
 
 // A direction for each edge of a graph, such that two steps always imply a direct edge.

@@ -9,6 +9,13 @@ proof fn follows_by(graph: Graph, taken: [Arc], choice: Arc, arc: Arc, middle: A
   claim follows_from(graph, taken, choice, arc)
 }
 
+pub proof fn choice_is_implied(graph: Graph, taken: [Arc], choice: Arc) {
+  claim is_implied(graph, taken, choice, choice)
+
+  leads_to_itself(graph, choice)
+  follows_by(graph, taken, choice, choice, choice)
+}
+
 // The arc is taken, or follows from the choice.
 pub spec fn is_implied(graph: Graph, taken: [Arc], choice: Arc, arc: Arc) -> Bool {
   taken.has(arc) or follows_from(graph, taken, choice, arc)
@@ -100,7 +107,7 @@ proof fn new_tail_is_implied(
   }
 }
 
-proof fn implied_arc_is_closed(graph: Graph, taken: [Arc], choice: Arc, arc: Arc) {
+pub proof fn implied_arc_is_closed(graph: Graph, taken: [Arc], choice: Arc, arc: Arc) {
   require is_open(graph, taken, choice), is_implied(graph, taken, choice, arc)
 
   claim graph.joins(arc.from, arc.to)
@@ -129,7 +136,13 @@ proof fn implied_arc_is_closed(graph: Graph, taken: [Arc], choice: Arc, arc: Arc
   }
 }
 
-proof fn two_steps_are_implied(graph: Graph, taken: [Arc], choice: Arc, first: Arc, second: Arc) {
+pub proof fn two_steps_are_implied(
+  graph: Graph,
+  taken: [Arc],
+  choice: Arc,
+  first: Arc,
+  second: Arc,
+) {
   spec direct = Arc { from: first.from, to: second.to }
 
   require is_open(graph, taken, choice), first.to == second.from
@@ -203,8 +216,7 @@ pub proof fn choice_can_be_added(graph: Graph, order: [Arc], taken: [Arc], choic
     two_steps_are_implied(graph, taken, choice, Arc { from: a, to: b }, Arc { from: b, to: c })
   }
 
-  leads_to_itself(graph, choice)
-  follows_by(graph, taken, choice, choice, choice)
+  choice_is_implied(graph, taken, choice)
 }
 
 // The first `done` edges of some order have been directed.

@@ -5,7 +5,7 @@ part of trail
 pub proof fn has_limited_size(trail: Trail, graph: Graph) {
   spec nodes = graph.node_count()
 
-  require trail.is_justified(graph), trail.arcs.all_distinct(arc => arc)
+  require are_edges(graph, trail.arcs), trail.arcs.all_distinct(arc => arc)
 
   claim trail.arcs.size <= nodes * nodes
 
