@@ -5,13 +5,30 @@ part of orientation
 // The search has taken the reverse of `refused`. So there's a path from its end back to its start,
 // in which a known direction forces each step. That path and `refused` make the loop.
 fn Search.clash_over(self, graph: Graph, known: [Arc], refused: Arc) -> List<List<Arc>> {
+  spec taken = @trail.arcs
+
+  proved require @matches(graph)
+    and is_consistent(graph, taken)
+    and has_first_steps(graph, known, taken)
+  proved require are_edges(graph, known) and is_sorted_without_repeats(known)
+  proved require known.has(refused) and has_arc(taken, refused.to, refused.from)
+  claim clashes(graph, known, result)
+
   forced = all_forced_by(graph, known)
   steps = @steps_toward(graph, forced, refused.from)
 
   var chains = List<List<Arc>>(), node = refused.to
   while node != refused.from {
+    decreases arcs_ahead(taken, node)
+    invariant is_at_or_before(taken, node, refused.from)
+    invariant is_path(graph, known, chains, refused.to, node)
+
+    proof has_forced_step(graph, known, taken, forced.arcs, node, refused.from)
     step = steps[node] else panic("each node before the goal has a step toward it")
-    chains.push(forced.chain_to(step))
+    chain = forced.chain_to(step, proof_only(graph))
+    prove is_chain_from_known(graph, known, chain)
+    proof step_leaves_fewer(graph, taken, forced.arcs[step])
+    chains.push(chain)
     node = forced.arcs[step].to
   }
 
@@ -21,11 +38,34 @@ fn Search.clash_over(self, graph: Graph, known: [Arc], refused: Arc) -> List<Lis
 
 // Returns the known directions and all that they force, even where that's both ways of one edge.
 fn all_forced_by(graph: Graph, known: [Arc]) -> Trail {
+  proved require are_edges(graph, known) and is_sorted_without_repeats(known)
+  claim result.is_justified(graph)
+    and starts_from(result, known)
+    and has_all_forced(graph, result.arcs)
+
   var search = Search(graph)
-  for at, arc in known { search.add(graph, arc, cause: at) }
+  for at, arc in known {
+    invariant search.matches(graph) and search.trail.arcs == known[..at]
+    invariant every i in 0..at { search.trail.causes[i] == i }
+
+    search.add(graph, arc, cause: at)
+  }
 
   var at: Size = 0
   while at < search.trail.arcs.size {
+    decreases graph.node_count() * graph.node_count() - at
+    invariant search.matches(graph)
+      and search.trail.is_justified(graph)
+      and starts_from(search.trail, known)
+    invariant at <= search.trail.arcs.size and every i in 0..at {
+      every forced: Arc {
+        if is_forced(graph, search.trail.arcs[i], forced) {
+          search.trail.points(forced.from, forced.to)
+        }
+      }
+    }
+
+    proof trails.has_limited_size(search.trail, graph)
     search.add_forced_by(graph, at)
     at += 1
   }
@@ -38,8 +78,15 @@ fn all_forced_by(graph: Graph, known: [Arc]) -> Trail {
 // It picks the arc that goes furthest. Two steps of a path then never force each other, or else
 // there would be a shortcut. So their chains share no arc, and a clash is no larger than the graph.
 fn Search.steps_toward(self, graph: Graph, forced: Trail, goal: Int) -> List<Size?> {
+  proved require @matches(graph) and are_edges(graph, @trail.arcs)
+  claim result.size == graph.node_count()
+  claim are_steps_toward(@trail.arcs, forced.arcs, forced.arcs.size, goal, result)
+
   var steps = List<Size?>.filled(graph.node_count(), none)
   for at, arc in forced.arcs {
+    invariant steps.size == graph.node_count()
+    invariant are_steps_toward(@trail.arcs, forced.arcs, at, goal, steps)
+
     if not @has_directed(graph, arc) { continue }
     if arc.to != goal and not @has_directed(graph, Arc { from: arc.to, to: goal }) { continue }
     if steps[arc.from] is some(best)
@@ -55,5 +102,8 @@ fn Search.steps_toward(self, graph: Graph, forced: Trail, goal: Int) -> List<Siz
 
 // Unlike `has_taken`, this can be asked of two nodes that have no edge.
 fn Search.has_directed(self, graph: Graph, arc: Arc) -> Bool {
+  proved require @matches(graph) and are_edges(graph, @trail.arcs)
+  claim result == @trail.arcs.has(arc)
+
   graph.has_edge(arc.from, arc.to) and @has_taken(arc)
 }

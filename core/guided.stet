@@ -23,8 +23,11 @@ pub fn Certainty.is_settled(self, arc: Arc) -> Bool { @settled.precedes(arc.from
 // Returns the settled arcs, sorted by `from` and then by `to`.
 pub fn Certainty.settled_arcs(self) -> List<Arc> { @settled.arcs() }
 
-// `known` has to come from `checked_directions`.
 pub fn orient_with(graph: Graph, known: [Arc]) -> GuidedOrientation {
+  proved require are_edges(graph, known) and is_sorted_without_repeats(known)
+  claim if result is :contradiction(chain) { contradicts(graph, chain) }
+  claim if result is :clash(chains) { clashes(graph, known, chains) and can_be_oriented(graph) }
+
   match take orient(graph) {
     :transitive(_) => {}
     :contradiction(chain) => return :contradiction(chain)
@@ -32,8 +35,15 @@ pub fn orient_with(graph: Graph, known: [Arc]) -> GuidedOrientation {
 
   var search = Search(graph)
   for arc in known {
+    invariant search.matches(graph) and is_consistent(graph, search.trail.arcs)
+    invariant has_first_steps(graph, known, search.trail.arcs)
+
     if search.has_taken(arc.reversed()) { return :clash(search.clash_over(graph, known, arc)) }
-    if not search.has_taken(arc) { search.add_with_implied(graph, arc) }
+    if not search.has_taken(arc) {
+      spec taken = search.trail.arcs
+      search.add_with_implied(graph, arc)
+      proof keeps_first_steps(graph, known, taken, arc, search.trail.arcs)
+    }
   }
 
   settled = search.order_so_far(graph)

@@ -5,14 +5,17 @@
 // Unlike Golumbic's method it never removes an edge, so each step of a chain holds in the whole
 // graph.
 
-part guided, clash, proofs/implied
+part guided, clash, proofs/implied, proofs/paths
 
 import ./graph {
-  Arc, Graph, are_edges, has_arc, keeps, comes_first, contradicts, is_forced,
-  is_sorted_without_repeats, is_transitive_orientation, row_has,
+  Arc, Graph, can_be_oriented, fits, clashes, is_chain_from_known, meets, are_edges, has_arc, keeps,
+  comes_first, contradicts, is_forced, is_sorted_without_repeats, is_transitive_orientation,
+  row_has,
 }
 import ./node_set { NodeSet }
-import ./partial { adds_choice, is_consistent, is_implied, is_open }
+import ./partial {
+  adds_choice, has_all_forced, is_at_or_before, leads_to, spans, is_consistent, is_implied, is_open,
+}
 import ./trail as trails { Trail }
 
 // A direction for each edge of a graph, such that two steps always imply a direct edge.
@@ -59,7 +62,7 @@ pub fn Order.arcs(self) -> List<Arc> {
 
 pub fn orient(graph: Graph) -> Orientation {
   claim if result is :transitive(order) { order.orients(graph) }
-  claim if result is :transitive(order) { order.is_first_for(graph) }
+  claim if result is :transitive(order) { order.is_first_for(graph) and can_be_oriented(graph) }
   claim if result is :contradiction(chain) { contradicts(graph, chain) }
 
   var search = Search(graph)
@@ -83,6 +86,8 @@ pub fn orient(graph: Graph) -> Orientation {
   prove every a: Int, b: Int {
     row_has(search.unused_into, a, b) == search.trail.points(a, b)
   }
+
+  prove fits(graph, [], search.trail.arcs)
 
   // The edges that don't point into a node now all point out of it.
   :transitive(Order { later: take search.unused_into })

@@ -54,9 +54,17 @@ pub fn Trail.chain_between(
 }
 
 // Returns the chain that led to an arc, starting from one that nothing forced.
-pub fn Trail.chain_to(self, end: Size) -> List<Arc> {
+pub fn Trail.chain_to(self, end: Size, graph: ProofOnly<Graph>) -> List<Arc> {
+  proved require @is_justified(graph) and end < @arcs.size
+  claim is_chain(graph, result) and result.size >= 1 and result[result.size - 1] == @arcs[end]
+  claim any i in 0..@arcs.size { @causes[i] == i and result[0] == @arcs[i] }
+
   var chain: List<Arc> = [@arcs[end]], at = end
   while @causes[at] != at {
+    decreases at
+    invariant at < @arcs.size and is_chain(graph, chain)
+    invariant chain.size >= 1 and chain[0] == @arcs[end] and chain[chain.size - 1] == @arcs[at]
+
     at = @causes[at]
     chain.push(@arcs[at])
   }
