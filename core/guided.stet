@@ -18,14 +18,27 @@ pub type GuidedOrientation =
 pub type Certainty { settled: Order, pub readonly free_choices: List<Arc> }
 
 // Whether every order that keeps the known directions has this arc.
-pub fn Certainty.is_settled(self, arc: Arc) -> Bool { @settled.precedes(arc.from, arc.to) }
+pub fn Certainty.is_settled(self, arc: Arc) -> Bool {
+  claim result == @settles(arc.from, arc.to)
+
+  @settled.precedes(arc.from, arc.to)
+}
 
 // Returns the settled arcs, sorted by `from` and then by `to`.
-pub fn Certainty.settled_arcs(self) -> List<Arc> { @settled.arcs() }
+pub fn Certainty.settled_arcs(self) -> List<Arc> {
+  claim every arc: Arc { result.has(arc) == @settles(arc.from, arc.to) }
+  claim is_sorted_without_repeats(result)
+
+  @settled.arcs()
+}
 
 pub fn orient_with(graph: Graph, known: [Arc]) -> GuidedOrientation {
   proved require are_edges(graph, known) and is_sorted_without_repeats(known)
-  claim if result is :contradiction(chain) { contradicts(graph, chain) }
+  claim if result is :transitive(order, certainty) { is_answer(graph, known, order, certainty) }
+  claim if result is :contradiction(chain) {
+    contradicts(graph, chain) and identical(orient(graph), :contradiction(chain))
+  }
+
   claim if result is :clash(chains) { clashes(graph, known, chains) and can_be_oriented(graph) }
 
   match take orient(graph) {
@@ -34,29 +47,53 @@ pub fn orient_with(graph: Graph, known: [Arc]) -> GuidedOrientation {
   }
 
   var search = Search(graph)
-  for arc in known {
+  for at, arc in known {
     invariant search.matches(graph) and is_consistent(graph, search.trail.arcs)
     invariant has_first_steps(graph, known, search.trail.arcs)
+    invariant keeps(search.trail.arcs, known[..at])
+      and is_needed(graph, known, [], search.trail.arcs)
 
     if search.has_taken(arc.reversed()) { return :clash(search.clash_over(graph, known, arc)) }
     if not search.has_taken(arc) {
       spec taken = search.trail.arcs
       search.add_with_implied(graph, arc)
       proof keeps_first_steps(graph, known, taken, arc, search.trail.arcs)
+      proof stays_needed(graph, known, [], taken, arc, search.trail.arcs)
     }
   }
 
+  proof needed_arcs_are_settled(graph, known, search.trail.arcs)
   settled = search.order_so_far(graph)
-  free_choices = search.choose_the_rest(graph)
-  :transitive(Order { later: take search.unused_into }, Certainty { settled, free_choices })
+  free_choices = search.choose_the_rest(graph, proof_only(known))
+  spec all = search.trail.arcs
+  prove every a: Int, b: Int { row_has(search.unused_into, a, b) == has_arc(all, a, b) }
+  order = Order { later: take search.unused_into }
+  proof explains_order(graph, known, free_choices, all, order)
+  :transitive(order, Certainty { settled, free_choices })
 }
 
 // Returns the arcs that have been taken, which may leave some edges undirected.
 fn Search.order_so_far(self, graph: Graph) -> Order {
+  proved require @matches(graph) and are_edges(graph, @trail.arcs)
+  claim every a: Int, b: Int { result.points(a, b) == has_arc(@trail.arcs, a, b) }
+
   var later = List<NodeSet>()
   for from, row in graph.neighbors() {
+    invariant later.size == from
+    invariant every a: Int, b: Int { row_has(later, a, b) == (a < from and @trail.points(a, b)) }
+
     var taken = NodeSet()
-    for to in row.outside(@unused_from[from]) { taken.add(to) }
+    targets = row.outside(@unused_from[from])
+    for at, to in targets {
+      invariant every b: Int {
+        taken.holds(b) == any i in 0..at { targets[i] == b }
+      }
+
+      prove graph.joins(from, to)
+      taken.add(to)
+    }
+
+    prove every b: Int { taken.holds(b) == @trail.points(from, b) }
     later.push(taken)
   }
 
@@ -65,17 +102,44 @@ fn Search.order_so_far(self, graph: Graph) -> Order {
 
 // Points each edge that's still undirected from its lower node to its higher one, and returns those
 // choices.
-fn Search.choose_the_rest(edit self, graph: Graph) -> List<Arc> {
+fn Search.choose_the_rest(edit self, graph: Graph, known: ProofOnly<[Arc]>) -> List<Arc> {
+  proved require @matches(graph) and can_be_oriented(graph) and is_consistent(graph, @trail.arcs)
+  proved require keeps(@trail.arcs, known) and is_needed(graph, known, [], @trail.arcs)
+  claim @matches(graph)
+    and fits(graph, known, @trail.arcs)
+    and has_chosen(graph, known, result, @trail.arcs)
+
   var choices = List<Arc>()
+  proof starts_choosing(graph, known, @trail.arcs)
   for from, row in graph.neighbors() {
-    for to in row.list() {
+    invariant @matches(graph) and has_chosen(graph, known, choices, @trail.arcs)
+    invariant directs_up_to(graph, @trail.arcs, from, 0)
+
+    targets = row.list()
+    for at, to in targets {
+      invariant @matches(graph) and has_chosen(graph, known, choices, @trail.arcs)
+      invariant directs_up_to(
+        graph,
+        @trail.arcs,
+        from,
+        if at < targets.size { targets[at] } else { graph.node_count() },
+      )
+
       arc = Arc { from, to }
+      prove graph.joins(from, to)
+      prove @has_taken(arc) == has_arc(@trail.arcs, from, to)
+        and @has_taken(arc.reversed()) == has_arc(@trail.arcs, to, from)
       if @has_taken(arc) or @has_taken(arc.reversed()) { continue }
+      prove is_next_edge(graph, @trail.arcs, arc)
+      spec taken = @trail.arcs
       @add_with_implied(graph, arc)
+      proof keeps_choosing(graph, known, choices, taken, arc, @trail.arcs)
+      prove directs_up_to(graph, @trail.arcs, from, to + 1)
       choices.push(arc)
     }
   }
 
+  proof is_order_at_end(graph, @trail.arcs)
   choices
 }
 
@@ -147,5 +211,55 @@ fn Search.add_implied_by(edit self, graph: Graph, cause: Size) {
   prove every a: Int, b: Int {
     @trail.points(a, b)
       == (middle.points(a, b) or b == arc.to and is_next(graph, before.arcs, arc, a, b))
+  }
+}
+
+// The claims are written in these terms.
+
+// The order keeps the known directions, it's the first that does, and its arcs are marked rightly.
+pub spec fn is_answer(graph: Graph, known: [Arc], order: Order, certainty: Certainty) -> Bool {
+  order.orients(graph)
+    and order.is_first_keeping(graph, known)
+    and certainty.has_settled_arcs(graph, known)
+    and order.has_free_choices(graph, known, certainty.free_choices)
+}
+
+pub spec fn Order.is_first_keeping(self, graph: Graph, known: [Arc]) -> Bool {
+  (every arc in known { @points(arc.from, arc.to) }) and every arcs: List<Arc> {
+    if fits(graph, known, arcs) {
+      is_preferred((a, b) => @points(a, b), (from, to) => arcs.has(Arc { from, to }))
+    }
+  }
+}
+
+pub spec fn Certainty.settles(self, a: Int, b: Int) -> Bool { @settled.points(a, b) }
+
+// An arc is called settled exactly when no order that keeps the known directions reverses it.
+pub spec fn Certainty.has_settled_arcs(self, graph: Graph, known: [Arc]) -> Bool {
+  every a: Int, b: Int {
+    @settles(a, b) == (graph.joins(a, b) and not can_point(graph, known, b, a))
+  }
+}
+
+pub spec fn Order.has_free_choices(self, graph: Graph, known: [Arc], choices: [Arc]) -> Bool {
+  is_sorted_by_edge(choices) and every arc: Arc {
+    choices.has(arc) == (@points(arc.from, arc.to) and @could_turn(graph, known, arc))
+  }
+}
+
+// Another order keeps the known directions, agrees on all earlier edges, and reverses this arc.
+pub spec fn Order.could_turn(self, graph: Graph, known: [Arc], arc: Arc) -> Bool {
+  any arcs: List<Arc> {
+    fits(graph, known, arcs) and has_arc(arcs, arc.to, arc.from) and every a: Int, b: Int {
+      if @points(a, b) and is_earlier_edge(a, b, arc.from, arc.to) { has_arc(arcs, a, b) }
+    }
+  }
+}
+
+pub spec fn is_sorted_by_edge(arcs: [Arc]) -> Bool {
+  every j in 0..arcs.size {
+    every i in 0..j {
+      is_earlier_edge(arcs[i].from, arcs[i].to, arcs[j].from, arcs[j].to)
+    }
   }
 }

@@ -5,12 +5,12 @@
 // Unlike Golumbic's method it never removes an edge, so each step of a chain holds in the whole
 // graph.
 
-part guided, clash, proofs/implied, proofs/paths
+part guided, clash, proofs/implied, proofs/paths, proofs/certainty
 
 import ./graph {
-  Arc, Graph, can_be_oriented, fits, clashes, is_chain_from_known, meets, are_edges, has_arc, keeps,
-  comes_first, contradicts, is_forced, is_sorted_without_repeats, is_transitive_orientation,
-  row_has,
+  Arc, Graph, agree_before, can_point, is_earlier_edge, is_order, is_preferred, can_be_oriented,
+  fits, clashes, is_chain_from_known, meets, are_edges, has_arc, keeps, comes_first, contradicts,
+  is_forced, is_sorted_without_repeats, is_transitive_orientation, row_has,
 }
 import ./node_set { NodeSet }
 import ./partial {
@@ -61,6 +61,8 @@ pub fn Order.arcs(self) -> List<Arc> {
 }
 
 pub fn orient(graph: Graph) -> Orientation {
+  claim never panics
+  claim terminates
   claim if result is :transitive(order) { order.orients(graph) }
   claim if result is :transitive(order) { order.is_first_for(graph) and can_be_oriented(graph) }
   claim if result is :contradiction(chain) { contradicts(graph, chain) }

@@ -268,3 +268,27 @@ pub proof fn open_choice_can_be_kept(graph: Graph, taken: [Arc], choice: Arc) {
     can_be_completed(graph, all_implied(graph, order, taken, choice))
   }
 }
+
+pub proof fn order_has_implied(
+  graph: Graph,
+  taken: [Arc],
+  choice: Arc,
+  after: [Arc],
+  order: [Arc],
+) {
+  require adds_choice(graph, taken, choice, after),
+    is_order(graph, order),
+    keeps(order, taken),
+    order.has(choice)
+
+  claim keeps(order, after)
+
+  order_is_consistent(graph, order)
+  has_whole_class(graph, order, choice)
+  prove every arc: Arc, middle: Arc {
+    if spans(taken, arc, middle) and leads_to(graph, choice, middle) { order.has(arc) }
+  } by {
+    prove has_arc(order, middle.from, middle.to)
+    prove has_arc(order, arc.from, middle.to)
+  }
+}

@@ -1,0 +1,251 @@
+// Why the settled arcs and the free choices are the right ones. Each arc that's taken is needed by
+// the known directions and the choices so far, and each edge that's left could go either way.
+
+part of orientation
+
+// Every order that keeps the known directions and the choices has all the arcs that were taken.
+spec fn is_needed(graph: Graph, known: [Arc], choices: [Arc], taken: [Arc]) -> Bool {
+  every arcs: List<Arc> {
+    if fits(graph, known, arcs) and keeps(arcs, choices) { keeps(arcs, taken) }
+  }
+}
+
+proof fn stays_needed(
+  graph: Graph,
+  known: [Arc],
+  choices: [Arc],
+  taken: [Arc],
+  arc: Arc,
+  after: [Arc],
+) {
+  require is_needed(graph, known, choices, taken), adds_choice(graph, taken, arc, after)
+  require known.has(arc) or choices.has(arc)
+
+  claim is_needed(graph, known, choices, after)
+
+  prove every arcs: List<Arc> {
+    if fits(graph, known, arcs) and keeps(arcs, choices) { keeps(arcs, after) }
+  } by {
+    partial.order_has_implied(graph, taken, arc, after, arcs)
+  }
+}
+
+proof fn needed_arcs_are_settled(graph: Graph, known: [Arc], taken: [Arc]) {
+  require can_be_oriented(graph), is_consistent(graph, taken)
+  require keeps(taken, known), is_needed(graph, known, [], taken)
+
+  claim every a: Int, b: Int {
+    has_arc(taken, a, b) == (graph.joins(a, b) and not can_point(graph, known, b, a))
+  } by {
+    if has_arc(taken, a, b) {
+      prove every arcs: List<Arc> {
+        if fits(graph, known, arcs) { not has_arc(arcs, b, a) }
+      }
+    } else if graph.joins(a, b) {
+      if has_arc(taken, b, a) {
+        partial.can_be_completed(graph, taken)
+      } else {
+        partial.open_choice_can_be_kept(graph, taken, Arc { from: b, to: a })
+      }
+
+      prove can_point(graph, taken, b, a)
+      prove every arcs: List<Arc> {
+        if fits(graph, taken, arcs) { fits(graph, known, arcs) }
+      }
+    }
+  }
+}
+
+spec fn is_earlier(arc: Arc, other: Arc) -> Bool {
+  is_earlier_edge(arc.from, arc.to, other.from, other.to)
+}
+
+// The order reverses the arc, and has all the taken arcs on earlier edges.
+spec fn turns_at(graph: Graph, known: [Arc], taken: [Arc], arc: Arc, order: [Arc]) -> Bool {
+  fits(graph, known, order) and has_arc(order, arc.to, arc.from) and every earlier in taken {
+    if is_earlier(earlier, arc) { order.has(earlier) }
+  }
+}
+
+spec fn is_free(graph: Graph, known: [Arc], taken: [Arc], arc: Arc) -> Bool {
+  any order: List<Arc> { turns_at(graph, known, taken, arc, order) }
+}
+
+spec fn is_next_edge(graph: Graph, taken: [Arc], choice: Arc) -> Bool {
+  choice.from < choice.to and every a: Int, b: Int {
+    if graph.joins(a, b) and is_earlier_edge(a, b, choice.from, choice.to) {
+      has_arc(taken, a, b) or has_arc(taken, b, a)
+    }
+  }
+}
+
+// Each edge of a lower node has a direction, and so does each from this node to one below `limit`.
+spec fn directs_up_to(graph: Graph, taken: [Arc], node: Int, limit: Int) -> Bool {
+  every a: Int, b: Int {
+    if graph.joins(a, b) and (a < node or a == node and b < limit) {
+      has_arc(taken, a, b) or has_arc(taken, b, a)
+    }
+  }
+}
+
+proof fn is_order_at_end(graph: Graph, taken: [Arc]) {
+  require is_consistent(graph, taken), directs_up_to(graph, taken, graph.node_count(), 0)
+
+  claim is_order(graph, taken)
+}
+
+// What holds between one free choice and the next.
+spec fn has_chosen(graph: Graph, known: [Arc], choices: [Arc], taken: [Arc]) -> Bool {
+  is_consistent(graph, taken)
+    and keeps(taken, known)
+    and keeps(taken, choices)
+    and is_needed(graph, known, choices, taken)
+    and is_sorted_by_edge(choices)
+    and (every choice in choices { is_next_edge(graph, taken, choice) })
+    and every arc in taken { choices.has(arc) == is_free(graph, known, taken, arc) }
+}
+
+// An arc that comes after all the choices, and that they need, can't be reversed.
+proof fn later_arc_is_not_free(graph: Graph, known: [Arc], choices: [Arc], taken: [Arc], arc: Arc) {
+  require is_needed(graph, known, choices, taken), keeps(taken, choices), taken.has(arc)
+  require every choice in choices { is_earlier(choice, arc) }
+
+  claim not is_free(graph, known, taken, arc)
+
+  prove every order: List<Arc> { not turns_at(graph, known, taken, arc, order) } by {
+    if turns_at(graph, known, taken, arc, order) { prove keeps(order, choices) and order.has(arc) }
+  }
+}
+
+proof fn starts_choosing(graph: Graph, known: [Arc], taken: [Arc]) {
+  require is_consistent(graph, taken), keeps(taken, known), is_needed(graph, known, [], taken)
+
+  claim has_chosen(graph, known, [], taken)
+
+  prove every arc in taken { not is_free(graph, known, taken, arc) } by {
+    later_arc_is_not_free(graph, known, [], taken, arc)
+  }
+}
+
+// Once the edges before an arc have directions, more arcs can't change whether it's free.
+proof fn stays_free(graph: Graph, known: [Arc], taken: [Arc], after: [Arc], arc: Arc) {
+  require is_free(graph, known, taken, arc), is_next_edge(graph, taken, arc)
+  require is_consistent(graph, after), keeps(after, taken)
+
+  claim is_free(graph, known, after, arc)
+
+  prove every earlier in after {
+    if is_earlier(earlier, arc) { taken.has(earlier) }
+  } by {
+    prove has_arc(after, earlier.from, earlier.to) and not has_arc(after, earlier.to, earlier.from)
+  }
+
+  prove every order: List<Arc> {
+    if turns_at(graph, known, taken, arc, order) { turns_at(graph, known, after, arc, order) }
+  }
+}
+
+proof fn stays_fixed(graph: Graph, known: [Arc], taken: [Arc], after: [Arc], arc: Arc) {
+  require not is_free(graph, known, taken, arc), keeps(after, taken)
+
+  claim not is_free(graph, known, after, arc)
+
+  prove every order: List<Arc> {
+    if turns_at(graph, known, after, arc, order) { turns_at(graph, known, taken, arc, order) }
+  }
+}
+
+proof fn open_choice_is_free(graph: Graph, known: [Arc], taken: [Arc], choice: Arc) {
+  require is_open(graph, taken, choice), keeps(taken, known)
+
+  claim is_free(graph, known, taken, choice)
+
+  partial.open_choice_can_be_kept(graph, taken, Arc { from: choice.to, to: choice.from })
+  prove every order: List<Arc> {
+    if fits(graph, taken, order) and has_arc(order, choice.to, choice.from) {
+      turns_at(graph, known, taken, choice, order)
+    }
+  }
+}
+
+proof fn keeps_choosing(
+  graph: Graph,
+  known: [Arc],
+  choices: [Arc],
+  taken: [Arc],
+  choice: Arc,
+  after: [Arc],
+) {
+  spec more = choices + [choice]
+
+  require has_chosen(graph, known, choices, taken), is_open(graph, taken, choice)
+  require is_next_edge(graph, taken, choice), adds_choice(graph, taken, choice, after)
+
+  claim has_chosen(graph, known, more, after)
+
+  prove is_needed(graph, known, more, taken)
+  stays_needed(graph, known, more, taken, choice, after)
+  prove every earlier in choices { is_earlier(earlier, choice) } by {
+    prove is_next_edge(graph, taken, earlier) and has_arc(taken, earlier.from, earlier.to)
+  }
+
+  prove every each in more { is_next_edge(graph, after, each) } by {
+    prove is_next_edge(graph, taken, each)
+  }
+
+  prove keeps(after, more)
+  prove every arc in after { more.has(arc) == is_free(graph, known, after, arc) } by {
+    if arc == choice {
+      open_choice_is_free(graph, known, taken, choice)
+      stays_free(graph, known, taken, after, choice)
+    } else if choices.has(arc) {
+      stays_free(graph, known, taken, after, arc)
+    } else if taken.has(arc) {
+      stays_fixed(graph, known, taken, after, arc)
+    } else {
+      prove has_arc(after, arc.from, arc.to) and not has_arc(after, arc.to, arc.from)
+      prove is_earlier(choice, arc)
+      later_arc_is_not_free(graph, known, more, after, arc)
+    }
+  }
+}
+
+// The first edge where another order differs is a free choice, and those point from lower to
+// higher.
+proof fn explains_order(graph: Graph, known: [Arc], choices: [Arc], taken: [Arc], order: Order) {
+  require has_chosen(graph, known, choices, taken), fits(graph, known, taken)
+  require every a: Int, b: Int { order.points(a, b) == has_arc(taken, a, b) }
+
+  claim order.orients(graph) and order.is_first_keeping(graph, known)
+  claim order.has_free_choices(graph, known, choices)
+
+  prove every arc: Arc {
+    order.could_turn(graph, known, arc) == is_free(graph, known, taken, arc)
+  } by {
+    prove every arcs: List<Arc> {
+      (every earlier in taken {
+        if is_earlier(earlier, arc) { arcs.has(earlier) }
+      })
+        == every a: Int, b: Int {
+          if order.points(a, b) and is_earlier_edge(a, b, arc.from, arc.to) { has_arc(arcs, a, b) }
+        }
+    }
+  }
+
+  prove every arcs: List<Arc>, a: Int, b: Int {
+    if fits(graph, known, arcs)
+        and order.points(a, b)
+        and not has_arc(arcs, a, b)
+        and agree_before(
+          (from, to) => order.points(from, to),
+          (from, to) => arcs.has(Arc { from, to }),
+          a,
+          b,
+        ) {
+      a < b
+    }
+  } by {
+    prove turns_at(graph, known, taken, Arc { from: a, to: b }, arcs)
+    prove choices.has(Arc { from: a, to: b })
+  }
+}
