@@ -93,20 +93,81 @@ pub fn find_orderings(graph: Graph) -> Finding {
 // settled. If the graph has orders and none keeps them all, it returns a clash, which `is_clash`
 // checks. It fails if a direction isn't an edge.
 pub fn orient_with(graph: Graph, known: [Arc]) -> GuidedOrientation fails BadDirection {
-  orientation.orient_with(graph, graphs.checked_directions(graph, known))
+  claim never panics
+  claim terminates
+  claim succeeds == graphs.are_edges(graph, known)
+  claim if fails problem { graphs.names_first_bad_direction(problem, graph, known) }
+  claim if succeeds and result is :transitive(order, certainty) {
+    orientation.is_answer(graph, known, order, certainty)
+  }
+
+  claim if succeeds and result is :contradiction(chain) {
+    graphs.contradicts(graph, chain)
+      and if orient(graph) returns plain { identical(plain, :contradiction(chain)) }
+  }
+
+  claim if succeeds and result is :clash(chains) {
+    graphs.clashes(graph, known, chains) and graphs.can_be_oriented(graph)
+  }
+
+  claim if graphs.can_be_kept(graph, known) { succeeds and result is :transitive(_, _) }
+
+  sorted = graphs.checked_directions(graph, known)
+  answer = orientation.orient_with(graph, sorted)
+  proof orientation.holds_for_any_listing(graph, known, sorted, answer)
+  answer
 }
 
 // Like `find_orderings`, but the lists reproduce the order that `orient_with` gives.
 pub fn find_orderings_with(graph: Graph, known: [Arc]) -> GuidedFinding fails BadDirection {
+  claim never panics
+  claim terminates
+  claim succeeds == graphs.are_edges(graph, known)
+  claim if fails problem { graphs.names_first_bad_direction(problem, graph, known) }
+  claim if succeeds and result is :two_orderings(order, certainty, lists) {
+    orientation.is_answer(graph, known, order, certainty)
+      and lists.first.size == graph.node_count()
+      and lists.reproduce(order)
+      and lists.are_first_for(graph.complement())
+  }
+
+  claim if succeeds and result is :order_only(order, certainty, chain) {
+    orientation.is_answer(graph, known, order, certainty)
+      and graphs.contradicts(graph.complement(), chain)
+      and identical(orient(graph.complement()), :contradiction(chain))
+  }
+
+  claim if succeeds and result is :contradiction(chain) {
+    graphs.contradicts(graph, chain)
+      and if orient(graph) returns plain { identical(plain, :contradiction(chain)) }
+  }
+
+  claim if succeeds and result is :clash(chains) {
+    graphs.clashes(graph, known, chains) and graphs.can_be_oriented(graph)
+  }
+
+  claim if graphs.can_be_kept(graph, known) {
+    succeeds and result is :two_orderings(_, _, _) | :order_only(_, _, _)
+  }
+
+  claim if succeeds
+      and (orderings.has_two_lists(graph) or graphs.can_be_oriented(graph.complement())) {
+    result is not :order_only(_, _, _)
+  }
+
   (order, certainty) = match take orient_with(graph, known) {
     :transitive(found, marks) => (found, marks)
     :contradiction(chain) => return :contradiction(chain)
     :clash(chains) => return :clash(chains)
   }
 
-  match take orient(graph.complement()) {
+  complement = graph.complement()
+  match take orient(complement) {
     :transitive(missing) =>
       :two_orderings(order, certainty, orderings.combine(graph, order, missing))
-    :contradiction(chain) => :order_only(order, certainty, chain)
+    :contradiction(chain) => {
+      proof orderings.missing_edges_rule_out_lists(graph, complement, chain)
+      :order_only(order, certainty, chain)
+    }
   }
 }

@@ -144,3 +144,15 @@ pub spec fn clashes(graph: Graph, known: [Arc], chains: [List<Arc>]) -> Bool {
     and (every at in 1..chains.size { meets(chains[at - 1], chains[at]) })
     and meets(chains[chains.size - 1], chains[0])
 }
+
+pub proof fn same_directions_are_identical(graph: Graph, known: [Arc], relisted: [Arc]) {
+  require are_edges(graph, known), have_same_arcs(known, relisted)
+
+  claim identical(checked_directions(graph, known), checked_directions(graph, relisted))
+
+  same_members_sorted(
+    checked_directions(graph, known),
+    checked_directions(graph, relisted),
+    (a, b) => a.from < b.from or a.from == b.from and a.to < b.to,
+  )
+}

@@ -5,12 +5,13 @@
 // Unlike Golumbic's method it never removes an edge, so each step of a chain holds in the whole
 // graph.
 
-part guided, clash, proofs/implied, proofs/paths, proofs/certainty
+part guided, clash, proofs/implied, proofs/paths, proofs/certainty, proofs/listing
 
 import ./graph {
-  Arc, Graph, agree_before, can_point, is_earlier_edge, is_order, is_preferred, can_be_oriented,
-  fits, clashes, is_chain_from_known, meets, are_edges, has_arc, keeps, comes_first, contradicts,
-  is_forced, is_sorted_without_repeats, is_transitive_orientation, row_has,
+  Arc, Graph, can_be_kept, clash_rules_out_orders, have_same_arcs, rules_out_arcs, agree_before,
+  can_point, is_earlier_edge, is_order, is_preferred, can_be_oriented, fits, clashes,
+  is_chain_from_known, meets, are_edges, has_arc, keeps, comes_first, contradicts, is_forced,
+  is_sorted_without_repeats, is_transitive_orientation, row_has,
 }
 import ./node_set { NodeSet }
 import ./partial {
