@@ -1,5 +1,5 @@
 # hiddenorder
-Sometimes data says which pairs are comparable, such as one thing containing another, but not which way. This Stet package directs those pairs so that two steps always imply a direct edge, or shows why that can't be done. It also finds two lists whose agreements reproduce that order, whenever such lists exist. They serve as coordinates.
+Sometimes data says which pairs are comparable, such as one thing containing another, but not which way. This Stet package directs those pairs so that two steps always imply a direct edge, or shows why that can't be done. It also finds two lists whose agreements reproduce that order, whenever such lists exist. They serve as coordinates. If you know some of the directions, it keeps them, and says which of the rest are guesses.
 
 Add it with `stet add DIR local/hiddenorder`, where DIR is this folder.
 
@@ -27,9 +27,13 @@ demo/main.stet recovers the sizes of nested boxes, and puts a contradiction into
 | `Graph.new(node_count, pairs)` | Makes a graph. It fails with a `BadPair` if a pair names an unknown node, or the same node twice. |
 | `orient(graph)` | Returns `:transitive(order)` or `:contradiction(chain)`. Use it if you don't need the lists, since it skips the missing edges. |
 | `find_orderings(graph)` | Returns one of the three cases above. |
+| `orient_with(graph, known)`, `find_orderings_with(graph, known)` | Do the same, and keep a list of known directions. See "Known directions". |
+| `certainty.is_settled(arc)`, `certainty.settled_arcs()` | Ask whether one arc is settled, or list those that are. |
+| `certainty.free_choices` | Lists the arcs where the order could have gone the other way. |
 | `order.arcs()`, `order.precedes(a, b)` | List the directed edges, or ask about one. |
 | `lists.coordinates()` | Gives each node its positions in the two lists, as an `x` and a `y`. |
 | `graph.is_contradiction(chain)`, `graph.forces(arc, next)` | Check a whole chain, or one step. |
+| `graph.is_clash(known, chains)` | Checks a clash. |
 | `graph.has_edge(a, b)`, `graph.complement()` | Ask about an edge, or get the graph of the missing edges. |
 
 ## Which answer you get
@@ -46,6 +50,50 @@ For the two lists, the missing edges are directed by the same steps. Both lists 
 
 In the example, the free choice 0->1 forces 2->1, which forces 2->3. Among the missing edges, 0->2 forces 0->3, which forces 1->3. So `first` is [0, 2, 1, 3], and `second` is [2, 3, 0, 1].
 
+## Known directions
+`orient_with` and `find_orderings_with` take a list of arcs that the order has to keep. Each must be an edge, pointing either way. Otherwise the call fails with a `BadDirection`, which names the first bad one, and says whether it has an unknown node, the same node twice, or no edge. Apart from that, their sequence and any repeats make no difference.
+
+```stet
+graph = Graph.new(3, [(0, 1), (0, 2), (1, 2)])
+match hiddenorder.orient_with(graph, [Arc { from: 2, to: 0 }]) {
+  :transitive(order, certainty) => {
+    Console.print("{order.arcs()}")  // [0->1, 2->0, 2->1]
+    Console.print("{certainty.settled_arcs()} {certainty.free_choices}")  // [2->0] [0->1]
+  }
+  :contradiction(chain) => Console.print("the pairs have no order: {chain}")
+  :clash(chains) => Console.print("no order keeps those directions: {chains}")
+}
+```
+
+`find_orderings_with` returns `:two_orderings(order, certainty, lists)` or `:order_only(order, certainty, chain)` in place of `:transitive`. With no known directions, both calls give the same order, lists and chains as the plain ones.
+
+- **The order.** Of those that keep your directions, it's the one that points from lower to higher at the first edge where they differ. To work it out, start with your directions, and do step 3 above before step 2. In step 3, also direct a->c wherever you have a->b and b->c. The missing edges are directed as before.
+- **A settled arc** points the same way in every order that keeps your directions. Any other arc of the order is a guess. With no known directions none is settled, since the mirror always fits.
+- **A free choice** is an edge that could still point either way, given your directions and the order's directions on all earlier edges. They're listed in the sequence of step 1, and the other guesses follow from them. So there's none exactly when only one order fits.
+
+### Looking up the guesses
+Look up the first free choice, add the truth to what you know, and ask again until none is left. Here `look_up` returns the arc that it's given, or its reverse:
+
+```stet
+fn true_order(graph: Graph, look_up: fn(Arc) -> Arc) -> Order? {
+  var known = List<Arc>()
+  loop {
+    :transitive(order, certainty) = hiddenorder.orient_with(graph, known) else return none
+    guess = certainty.free_choices.first() else return order
+    known.push(look_up(guess))
+  }
+}
+```
+
+It returns none if the graph has no order. Either answer to the first free choice fits, so a wrong look-up gives a wrong order, and not a clash. Each round is a whole new call. `stet run demo/look_up.stet` settles five folders in two look-ups.
+
+### Reading a clash
+If the graph has no order at all, you get the same contradiction as from `orient`, whatever you know. If it has orders and none keeps your directions, you get a clash, and one of your directions needs correcting.
+
+A clash is two or more chains. Each starts at one of your directions, and each arc forces the next. The chains' last arcs form a loop: each points to the node that the next points from, and the final one points to where the first began. So a loop of two is one edge pointing both ways. For the path 0–1, 1–2, 2–3, knowing 0->1 and 3->2 gives:
+
+    [[0->1, 2->1, 2->3], [3->2]]
+
 ## Reading a contradiction
 In a chain, each arc forces the next, and the last is the reverse of the first. A ring of five gives:
 
@@ -54,36 +102,51 @@ In a chain, each arc forces the next, and the last is the reverse of the first. 
 Reversing every arc rules out the other choice too. The chain in `:order_only` is about the missing edges, so check it against `graph.complement()`. A chain may be far longer than the shortest one, since the search stops at the first contradiction that it meets.
 
 ## Size
-`Graph.new` and `orient` take memory in proportion to the nodes and pairs, and time roughly in proportion to the nodes, pairs and triangles. `find_orderings` directs every pair of nodes, however few edges there are, so twice the nodes take four times the memory and about eight times as long. 20,000 nodes take 5 GB and several minutes, and running out of memory is a panic, not a failure that you can catch. These are from test/large.stet, on one core:
+`Graph.new` and `orient` take memory in proportion to the nodes and pairs, and time roughly in proportion to the nodes, pairs and triangles. `find_orderings` directs every pair of nodes, however few edges there are, so twice the nodes take four times the memory and about eight times as long. It's meant for up to about 10,000 nodes. 20,000 take 5 GB and several minutes, and running out of memory is a panic, not a failure that you can catch.
+
+`orient_with` and `find_orderings_with` grow in the same ways, counting known directions as pairs. They take up to about twice as long, since they first check that the graph has an order. These are from test/large.stet, on one core:
 
 | Call | Graph | Time |
 |-|-|-|
 | `orient` | 1,000,000 nested folders, with 5.9 million pairs | 6 s |
 | `orient` | 1,000,000 nodes, each paired with one of 64 others | 0.3 s |
+| `orient_with` | the same 1,000,000 folders, knowing half of the directions | 11 s |
 | `find_orderings` | 1,000 nodes | 0.04 s |
 | `find_orderings` | 5,000 nodes | 3 to 5 s |
 | `find_orderings` | 10,000 nodes | 20 to 60 s, and up to 2.3 GB |
+| `find_orderings_with` | 10,000 nodes, knowing half of the directions | 20 to 55 s, and up to 3.4 GB |
 
 ## What's proved
 These hold for every graph. No answer has to be checked as it runs.
 - A graph has exactly the pairs that it was given, and only a bad pair is refused. A `BadPair` names the first bad pair, and a node that's at fault in it.
 - In an order, every edge has exactly one direction, no edge is invented, and two steps imply a direct edge. `arcs()` lists each edge once.
 - Each step of a chain is forced in the graph (for `:order_only`, in its complement), and the chain ends on the reverse of its first arc. `is_contradiction` accepts exactly such chains.
-- If any transitive orientation exists, you get one.
+- If any order fits, you get one.
 - Each of the two lists has every node once, and one node precedes another in both exactly when an edge points that way. The same goes for their coordinates.
-- If any two such lists exist, or if both the edges and the missing edges can be oriented, you get two lists.
+- If an order fits, you get two lists whenever any two such lists exist, or the missing edges can be oriented.
 - If another order fits too, yours points from lower to higher at the first edge where they differ. The same holds for the way that `first` directs the missing edges. That leaves just one order and one pair of lists.
 - No part of an answer, even a chain, depends on the sequence of the pairs, on which way round they are, or on repeats. It does depend on how the nodes are numbered.
 - Every call ends, and none panics, given enough memory.
 
-The proofs say nothing about time or memory, or about which of several valid chains you get.
+They hold for `orient_with` and `find_orderings_with` too, where an order only fits if it keeps your directions. So do these, for every list of known directions:
+- A call is refused exactly when a direction isn't an edge. A `BadDirection` names the first such direction, and what's wrong with it.
+- If any order keeps all your directions, you get one that does. If the graph has no order, you get the contradiction that `orient` gives. Otherwise you get a valid clash.
+- `is_clash` accepts exactly the valid clashes, and no order keeps directions that have one.
+- An arc is called settled exactly when it's an edge and no order that keeps your directions reverses it. `settled_arcs()` lists each once, sorted.
+- An arc of the order is a free choice exactly when another order keeps your directions, agrees on all earlier edges, and reverses it. They're listed once each, in the sequence of their edges.
+- The chain in `:order_only` is the one that `orient` gives for the complement, as it is without known directions.
+- Apart from a refusal, no part of an answer, even a clash, depends on the sequence of your directions, or on repeats.
+
+The proofs say nothing about time or memory, or about which of several valid chains or clashes you get.
 
 A program of yours that says `must not panic` or `must terminate` can't be released with this package, because Stet doesn't use a package's claims for those lines. Write `claim never panics` and `claim terminates` on your function that calls it, and Stet proves those. `must only panic explicitly` works too.
 
 ## What's only tested
 - That the four steps in "Which answer you get" arrive at the order and the lists that are proved. A model follows them for every graph of up to six nodes, and for random ones of up to 140.
-- The answers that this page shows, and how a `BadPair` and an `Arc` print.
-- How time and memory grow. test/growth.stet counts the work and the heap bytes at two sizes, on eleven shapes of graph for `Graph.new` and `orient`, and on three for `find_orderings`. It fails if either grows over 30% more than "Size" allows. Another shape could do worse, and the times in the table are only measured.
+- That a clash has at most one more arc than the graph has edges.
+- That looking up free choices ends on the true order, which is tried on 200 trees of 50 folders. Also that adding them all to what you know gives the same order, with everything settled.
+- The answers that this page shows, and how a `BadPair`, a `BadDirection` and an `Arc` print.
+- How time and memory grow. test/growth.stet counts the work and the heap bytes at two sizes, on eleven shapes of graph for `Graph.new`, `orient` and `orient_with`, and on three for `find_orderings` and `find_orderings_with`. It fails if either grows over 30% more than "Size" allows. Another shape could do worse, and the times in the table are only measured.
 - That the numbering makes little difference to the time for a graph with many triangles. The same script moves groups of 64 nodes about in three such graphs, and allows 30% more work.
 
-The tests also check the answers against a plain model of the rules, for every graph of up to six nodes and for random ones of up to 140.
+The tests also check the answers against a plain model of the rules, for every graph of up to six nodes and for random ones of up to 140. With known directions, they compare them with trying every order, for every graph of up to four nodes with every set of directions, and for random ones of up to seven.

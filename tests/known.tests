@@ -12,7 +12,7 @@ fn check_clash(size: Size, pairs: Pairs, known: Pairs, chains: List<Pairs>) {
   expect model.is_clash(pairs, known, chains)
   expect Graph(size, pairs).is_clash(as_arcs(known), chains.map(as_arcs))
   arcs = chains[..chains.size - 1].flat_map(chain => copy chain)
-  expect Set.of(arcs).size == arcs.size and chains[chains.size - 1].size == 1
+  expect model.edge_set(arcs).size == 2 * arcs.size and chains[chains.size - 1].size == 1
 }
 
 // Asking for two lists gives the same answer, and treats the missing edges as it always has.

@@ -1,10 +1,12 @@
 // The answers that README.md shows. Each is looked up in that file, so neither it nor the code can
 // change alone.
 
-import hiddenorder { Graph, find_orderings, orient }
+import hiddenorder { Arc, Graph, find_orderings, orient, orient_with }
+import ./arcs { as_arcs }
 import ./model
 
 const readme_bytes: [u8] = embed "../README.md"
+const look_up_demo: [u8] = embed "../demo/look_up.stet"
 
 fn readme_shows(text: Str) -> Bool { readme_bytes.contains(text) }
 
@@ -25,4 +27,29 @@ test "a ring of five gives the chain that is shown" {
   :contradiction(chain) = orient(Graph(5, model.ring(5))) else panic("an odd ring has no order")
   steps = chain.map(arc => "{arc}").join(", ")
   expect readme_shows("\n    {steps}\n")
+}
+
+test "the example of a known direction prints what its comments say" {
+  expect readme_shows("graph = Graph.new(3, [(0, 1), (0, 2), (1, 2)])\n")
+  expect readme_shows(`orient_with(graph, [Arc { from: 2, to: 0 }])`)
+  graph = Graph.new(3, [(0, 1), (0, 2), (1, 2)])
+  :transitive(order, certainty) = orient_with(graph, [Arc { from: 2, to: 0 }]) else panic("it fits")
+
+  expect readme_shows(`Console.print("{order.arcs()}")` + "  // {order.arcs()}\n")
+  expect readme_shows(
+    `Console.print("{certainty.settled_arcs()} {certainty.free_choices}")`
+      + "  // {certainty.settled_arcs()} {certainty.free_choices}\n"
+  )
+}
+
+test "the loop that looks up guesses is the demo's" {
+  (_, rest) = look_up_demo.cut_bytes("fn true_order")
+  (body, _) = (rest else panic("the demo has no such function")).cut_bytes("\n}\n")
+  expect readme_shows("fn true_order{body.utf8_lossy()}\n}\n")
+}
+
+test "a path gives the clash that is shown" {
+  path = Graph(4, [(0, 1), (1, 2), (2, 3)])
+  :clash(chains) = orient_with(path, as_arcs([(0, 1), (3, 2)])) else panic("they clash")
+  expect readme_shows("\n    {chains}\n")
 }
