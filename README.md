@@ -142,7 +142,7 @@ The proofs say nothing about time or memory, or about which of several valid cha
 A program of yours that says `must not panic` or `must terminate` can't be released with this package, because Stet doesn't use a package's claims for those lines. Write `claim never panics` and `claim terminates` on your function that calls it, and Stet proves those. `must only panic explicitly` works too.
 
 ## What's only tested
-- That the four steps in "Which answer you get" arrive at the order and the lists that are proved. A model follows them for every graph of up to six nodes, and for random ones of up to 140.
+- That the four steps in "Which answer you get" arrive at the order and the lists that are proved. A model follows them for every graph of up to six nodes, and for random ones of up to 140. With known directions, it follows them just for the random ones.
 - That a clash has at most one more arc than the graph has edges.
 - That looking up free choices ends on the true order, which is tried on 200 trees of 50 folders. Also that adding them all to what you know gives the same order, with everything settled.
 - The answers that this page shows, and how a `BadPair`, a `BadDirection` and an `Arc` print.

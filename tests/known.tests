@@ -133,6 +133,28 @@ test "a graph with many orders keeps random directions, or shows a clash" (
   }
 }
 
+test "directions that an order keeps give what the README's steps give" (
+  size: NodeCount,
+  count: KnownCount,
+  seed: u64,
+) {
+  set_time_limit(120s)
+  var rng = random.new(seed)
+  pairs = model.nested_orders(model.shuffled_nodes(size, edit rng), edit rng)
+
+  // Renumbering an order makes it one that the package has no reason to guess.
+  var truth = model.renumbered(size, model.order_by_hand(size, pairs), edit rng)
+  rng.shuffle(edit truth)
+  known = copy truth.first_items(count)
+  :transitive(order, certainty) =
+    orient_with(Graph(size, truth), as_arcs(known)) else panic("the truth clashed")
+  expect (
+    as_pairs(order.arcs()),
+    as_pairs(certainty.settled_arcs()),
+    as_pairs(certainty.free_choices),
+  ) == model.guided_by_hand(size, truth, known)
+}
+
 test "knowing nothing gives the same order as before" (size: NodeCount, seed: u64) {
   var rng = random.new(seed)
   graph = Graph(size, model.nested_orders(model.shuffled_nodes(size, edit rng), edit rng))

@@ -204,7 +204,40 @@ pub fn order_by_hand(size: Size, pairs: Pairs) -> Pairs {
   taken.keys().sorted()
 }
 
-// The two lists that the same section gives, for a graph that has them.
+// The steps in README.md's "Known directions", for directions that some order keeps. Returns the
+// arcs, the settled arcs and the free choices.
+pub fn guided_by_hand(size: Size, pairs: Pairs, known: Pairs) -> (Pairs, Pairs, Pairs) {
+  edges = edge_set(pairs)
+  var taken = Set<(Int, Int)>(), choices: Pairs = []
+  direct_by_hand(size, edges, known, edit taken)
+  settled = taken.keys().sorted()
+  for (low, high) in sorted_edges(pairs) {
+    if taken.has((low, high)) or taken.has((high, low)) { continue }
+    choices.push((low, high))
+    direct_by_hand(size, edges, [(low, high)], edit taken)
+  }
+
+  (taken.keys().sorted(), settled, choices)
+}
+
+fn direct_by_hand(
+  size: Size,
+  edges: Set<(Int, Int)>,
+  take arcs: Pairs,
+  edit taken: Set<(Int, Int)>,
+) {
+  var waiting = arcs
+  while waiting.pop() is some((a, b)) {
+    if taken.has((a, b)) { continue }
+    taken.add((a, b))
+    for c in 0..size {
+      if edges.has((c, b)) and not edges.has((a, c)) or taken.has((c, a)) { waiting.push((c, b)) }
+      if edges.has((a, c)) and not edges.has((b, c)) or taken.has((b, c)) { waiting.push((a, c)) }
+    }
+  }
+}
+
+// The two lists that "Which answer you get" gives, for a graph that has them.
 pub fn lists_by_hand(size: Size, pairs: Pairs) -> (List<Int>, List<Int>) {
   lists_for(size, order_by_hand(size, pairs))
 }
