@@ -15,6 +15,7 @@ pub type GuidedOrientation =
 //
 // An edge is a free choice if it could still point either way, given the known directions and the
 // order's directions on all earlier edges. They're listed by lower node, and then by higher.
+// `settled` is private because, unlike any Order that a caller gets, it may leave edges undirected.
 pub type Certainty { settled: Order, pub readonly free_choices: List<Arc> }
 
 // Whether every order that keeps the known directions has this arc.

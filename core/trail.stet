@@ -8,6 +8,7 @@ import ./graph {
 }
 
 // `causes[i]` is the position of the earlier arc that forced `arcs[i]`, or i for a free choice.
+// In a search that keeps known directions, it may instead be one of two steps that imply it.
 pub type Trail { pub readonly arcs: List<Arc>, pub readonly causes: List<Size> }
   where arcs.size == causes.size
 
