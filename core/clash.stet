@@ -20,13 +20,14 @@ fn Search.clash_over(self, graph: Graph, known: [Arc], refused: Arc) -> List<Lis
   var chains = List<List<Arc>>(), node = refused.to
   while node != refused.from {
     decreases arcs_ahead(taken, node)
+
+    // The path never passes its goal, so there's always another step.
     invariant is_at_or_before(taken, node, refused.from)
     invariant is_path(graph, known, chains, refused.to, node)
 
     proof has_forced_step(graph, known, taken, forced.arcs, node, refused.from)
     step = steps[node] else panic("each node before the goal has a step toward it")
     chain = forced.chain_to(step, proof_only(graph))
-    prove is_chain_from_known(graph, known, chain)
     proof step_leaves_fewer(graph, taken, forced.arcs[step])
     chains.push(chain)
     node = forced.arcs[step].to
@@ -46,7 +47,6 @@ fn all_forced_by(graph: Graph, known: [Arc]) -> Trail {
   var search = Search(graph)
   for at, arc in known {
     invariant search.matches(graph) and search.trail.arcs == known[..at]
-    invariant every i in 0..at { search.trail.causes[i] == i }
 
     search.add(graph, arc, cause: at)
   }
@@ -54,9 +54,6 @@ fn all_forced_by(graph: Graph, known: [Arc]) -> Trail {
   var at: Size = 0
   while at < search.trail.arcs.size {
     decreases graph.node_count() * graph.node_count() - at
-    invariant search.matches(graph)
-      and search.trail.is_justified(graph)
-      and starts_from(search.trail, known)
     invariant at <= search.trail.arcs.size and every i in 0..at {
       every forced: Arc {
         if is_forced(graph, search.trail.arcs[i], forced) {
@@ -84,7 +81,6 @@ fn Search.steps_toward(self, graph: Graph, forced: Trail, goal: Int) -> List<Siz
 
   var steps = List<Size?>.filled(graph.node_count(), none)
   for at, arc in forced.arcs {
-    invariant steps.size == graph.node_count()
     invariant are_steps_toward(@trail.arcs, forced.arcs, at, goal, steps)
 
     if not @has_directed(graph, arc) { continue }

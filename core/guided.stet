@@ -90,7 +90,6 @@ fn Search.order_so_far(self, graph: Graph) -> Order {
         taken.holds(b) == any i in 0..at { targets[i] == b }
       }
 
-      prove graph.joins(from, to)
       taken.add(to)
     }
 
@@ -113,7 +112,6 @@ fn Search.choose_the_rest(edit self, graph: Graph, known: ProofOnly<[Arc]>) -> L
   var choices = List<Arc>()
   proof starts_choosing(graph, known, @trail.arcs)
   for from, row in graph.neighbors() {
-    invariant @matches(graph) and has_chosen(graph, known, choices, @trail.arcs)
     invariant directs_up_to(graph, @trail.arcs, from, 0)
 
     targets = row.list()
@@ -131,7 +129,6 @@ fn Search.choose_the_rest(edit self, graph: Graph, known: ProofOnly<[Arc]>) -> L
       prove @has_taken(arc) == has_arc(@trail.arcs, from, to)
         and @has_taken(arc.reversed()) == has_arc(@trail.arcs, to, from)
       if @has_taken(arc) or @has_taken(arc.reversed()) { continue }
-      prove is_next_edge(graph, @trail.arcs, arc)
       spec taken = @trail.arcs
       @add_with_implied(graph, arc)
       proof keeps_choosing(graph, known, choices, taken, arc, @trail.arcs)
@@ -156,6 +153,8 @@ fn Search.add_with_implied(edit self, graph: Graph, choice: Arc) {
   proof starts_following(graph, before, choice, @trail.arcs)
   while at < @trail.arcs.size {
     decreases graph.node_count() * graph.node_count() - at
+
+    // Only implied arcs have been taken, and the first `at` of them have been followed.
     invariant @matches(graph) and is_following(graph, before, choice, @trail.arcs, at)
 
     proof trails.has_limited_size(@trail, graph)

@@ -8,14 +8,14 @@
 part guided, clash, proofs/implied, proofs/paths, proofs/certainty, proofs/listing
 
 import ./graph {
-  Arc, Graph, can_be_kept, clash_rules_out_orders, have_same_arcs, rules_out_arcs, agree_before,
-  can_point, is_earlier_edge, is_order, is_preferred, can_be_oriented, fits, clashes,
-  is_chain_from_known, meets, are_edges, has_arc, keeps, comes_first, contradicts, is_forced,
-  is_sorted_without_repeats, is_transitive_orientation, row_has,
+  Arc, Graph, agree_before, are_edges, can_be_kept, can_be_oriented, can_point,
+  clash_rules_out_orders, clashes, comes_first, contradicts, fits, has_arc, have_same_arcs,
+  is_chain_from_known, is_earlier_edge, is_forced, is_order, is_preferred,
+  is_sorted_without_repeats, is_transitive_orientation, keeps, meets, row_has, rules_out_arcs,
 }
 import ./node_set { NodeSet }
 import ./partial {
-  adds_choice, has_all_forced, is_at_or_before, leads_to, spans, is_consistent, is_implied, is_open,
+  adds_choice, has_all_forced, is_at_or_before, is_consistent, is_implied, is_open, leads_to, spans,
 }
 import ./trail as trails { Trail }
 

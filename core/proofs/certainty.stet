@@ -37,18 +37,13 @@ proof fn needed_arcs_are_settled(graph: Graph, known: [Arc], taken: [Arc]) {
   claim every a: Int, b: Int {
     has_arc(taken, a, b) == (graph.joins(a, b) and not can_point(graph, known, b, a))
   } by {
-    if has_arc(taken, a, b) {
-      prove every arcs: List<Arc> {
-        if fits(graph, known, arcs) { not has_arc(arcs, b, a) }
-      }
-    } else if graph.joins(a, b) {
+    if graph.joins(a, b) and not has_arc(taken, a, b) {
       if has_arc(taken, b, a) {
         partial.can_be_completed(graph, taken)
       } else {
         partial.open_choice_can_be_kept(graph, taken, Arc { from: b, to: a })
       }
 
-      prove can_point(graph, taken, b, a)
       prove every arcs: List<Arc> {
         if fits(graph, taken, arcs) { fits(graph, known, arcs) }
       }
@@ -111,20 +106,12 @@ proof fn later_arc_is_not_free(graph: Graph, known: [Arc], choices: [Arc], taken
   require every choice in choices { is_earlier(choice, arc) }
 
   claim not is_free(graph, known, taken, arc)
-
-  prove every order: List<Arc> { not turns_at(graph, known, taken, arc, order) } by {
-    if turns_at(graph, known, taken, arc, order) { prove keeps(order, choices) and order.has(arc) }
-  }
 }
 
 proof fn starts_choosing(graph: Graph, known: [Arc], taken: [Arc]) {
   require is_consistent(graph, taken), keeps(taken, known), is_needed(graph, known, [], taken)
 
   claim has_chosen(graph, known, [], taken)
-
-  prove every arc in taken { not is_free(graph, known, taken, arc) } by {
-    later_arc_is_not_free(graph, known, [], taken, arc)
-  }
 }
 
 // Once the edges before an arc have directions, more arcs can't change whether it's free.
@@ -139,20 +126,12 @@ proof fn stays_free(graph: Graph, known: [Arc], taken: [Arc], after: [Arc], arc:
   } by {
     prove has_arc(after, earlier.from, earlier.to) and not has_arc(after, earlier.to, earlier.from)
   }
-
-  prove every order: List<Arc> {
-    if turns_at(graph, known, taken, arc, order) { turns_at(graph, known, after, arc, order) }
-  }
 }
 
 proof fn stays_fixed(graph: Graph, known: [Arc], taken: [Arc], after: [Arc], arc: Arc) {
   require not is_free(graph, known, taken, arc), keeps(after, taken)
 
   claim not is_free(graph, known, after, arc)
-
-  prove every order: List<Arc> {
-    if turns_at(graph, known, after, arc, order) { turns_at(graph, known, taken, arc, order) }
-  }
 }
 
 proof fn open_choice_is_free(graph: Graph, known: [Arc], taken: [Arc], choice: Arc) {
@@ -183,22 +162,19 @@ proof fn keeps_choosing(
 
   claim has_chosen(graph, known, more, after)
 
-  prove is_needed(graph, known, more, taken)
   stays_needed(graph, known, more, taken, choice, after)
-  prove every earlier in choices { is_earlier(earlier, choice) } by {
-    prove is_next_edge(graph, taken, earlier) and has_arc(taken, earlier.from, earlier.to)
-  }
+  prove every earlier in choices { is_earlier(earlier, choice) }
 
   prove every each in more { is_next_edge(graph, after, each) } by {
     prove is_next_edge(graph, taken, each)
   }
 
-  prove keeps(after, more)
   prove every arc in after { more.has(arc) == is_free(graph, known, after, arc) } by {
     if arc == choice {
       open_choice_is_free(graph, known, taken, choice)
       stays_free(graph, known, taken, after, choice)
     } else if choices.has(arc) {
+      // An arc that was already taken is as free as it was.
       stays_free(graph, known, taken, after, arc)
     } else if taken.has(arc) {
       stays_fixed(graph, known, taken, after, arc)

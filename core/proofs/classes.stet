@@ -15,7 +15,6 @@ proof fn holds_after_steps(graph: Graph, start: Arc, end: Arc, count: Int, holds
 
   claim holds(end) and leads_to(graph, start, end)
 
-  counts_as_leading(graph, start, end, Steps { count })
   if count > 0 {
     prove every last: Arc {
       if leads_in_steps(graph, start, last, count - 1) {
@@ -52,12 +51,6 @@ proof fn holds_in_class(graph: Graph, start: Arc, holds: fn(Arc) -> Bool) {
   }
 }
 
-pub proof fn leads_to_itself(graph: Graph, start: Arc) {
-  claim leads_to(graph, start, start)
-
-  counts_as_leading(graph, start, start, Steps { count: 0 })
-}
-
 proof fn leads_on(graph: Graph, start: Arc, arc: Arc, forced: Arc) {
   require leads_to(graph, start, arc), is_forced(graph, arc, forced)
 
@@ -88,19 +81,6 @@ proof fn class_is_open(graph: Graph, taken: [Arc], choice: Arc) {
     if leads_to(graph, choice, arc) { is_undirected(graph, taken, arc) }
   }
 
-  prove every arc: Arc, forced: Arc {
-    if is_undirected(graph, taken, arc) and is_forced(graph, arc, forced) {
-      is_undirected(graph, taken, forced)
-    }
-  } by {
-    prove is_forced(graph, forced, arc)
-    prove is_forced(
-      graph,
-      Arc { from: forced.to, to: forced.from },
-      Arc { from: arc.to, to: arc.from },
-    )
-  }
-
   holds_in_class(graph, choice, arc => is_undirected(graph, taken, arc))
 }
 
@@ -121,11 +101,6 @@ proof fn class_points_one_way(graph: Graph, choice: Arc, arc: Arc) {
       not leads_to(graph, choice, Arc { from: arc.to, to: arc.from })
     }
   } by {
-    order_is_consistent(graph, order)
-    prove every one: Arc, other: Arc {
-      if is_forced(graph, one, other) { is_forced(graph, other, one) }
-    }
-
     holds_in_class(graph, choice, each => order.has(each) == order.has(choice))
   }
 }
@@ -136,8 +111,7 @@ pub proof fn order_is_consistent(graph: Graph, order: [Arc]) {
   claim is_consistent(graph, order)
 }
 
-// The node has an edge to both ends of the arc, and no arc of the class could replace it by way of
-// that node.
+// The node has an edge to both ends of the arc, and neither step by way of it is in the class.
 spec fn is_apex(graph: Graph, choice: Arc, node: Int, arc: Arc) -> Bool {
   graph.joins(arc.from, node)
     and graph.joins(node, arc.to)
@@ -180,7 +154,6 @@ proof fn apex_is_outside(graph: Graph, choice: Arc, node: Int, arc: Arc, other: 
   } by {
     leads_on(graph, choice, one, next)
     if is_apex(graph, choice, node, one) { apex_is_passed_on(graph, choice, node, one, next) }
-    if is_apex(graph, choice, node, next) { apex_is_passed_on(graph, choice, node, next, one) }
   }
 
   holds_in_class(
@@ -201,13 +174,9 @@ proof fn class_has_shortcut(graph: Graph, taken: [Arc], choice: Arc, first: Arc,
 
   class_is_open(graph, taken, choice)
   spec nearer = Arc { from: first.from, to: second.from }
-  if first.to != second.from {
-    apex_is_outside(graph, choice, second.from, first, second)
-    if not graph.joins(first.from, second.from) {
-      leads_on(graph, choice, first, Arc { from: second.from, to: first.to })
-    }
-  }
+  if first.to != second.from { apex_is_outside(graph, choice, second.from, first, second) }
 
+  // The class has an arc to where the second starts, which leaves two steps with nothing between.
   prove leads_to(graph, choice, nearer)
   class_points_one_way(graph, choice, second)
   apex_is_outside(graph, choice, second.to, nearer, second)

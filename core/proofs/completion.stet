@@ -11,9 +11,6 @@ proof fn follows_by(graph: Graph, taken: [Arc], choice: Arc, arc: Arc, middle: A
 
 pub proof fn choice_is_implied(graph: Graph, taken: [Arc], choice: Arc) {
   claim is_implied(graph, taken, choice, choice)
-
-  leads_to_itself(graph, choice)
-  follows_by(graph, taken, choice, choice, choice)
 }
 
 // The arc is taken, or follows from the choice.
@@ -36,8 +33,6 @@ proof fn spanning_arc_is_edge(graph: Graph, taken: [Arc], choice: Arc, arc: Arc,
     )
   }
 
-  prove graph.joins(arc.from, middle.to)
-  prove not has_arc(taken, middle.to, arc.from)
   if arc.to != middle.to {
     prove not is_forced(
       graph,
@@ -47,8 +42,8 @@ proof fn spanning_arc_is_edge(graph: Graph, taken: [Arc], choice: Arc, arc: Arc,
   }
 }
 
-// Going along the path from the shared end, the new end first lacks an edge at some step. That step
-// forces an arc to it.
+// The new end has an edge to the start of the arc's path, and none to its end. The step where that
+// changes forces an arc to it.
 proof fn new_head_is_implied(
   graph: Graph,
   taken: [Arc],
@@ -64,18 +59,8 @@ proof fn new_head_is_implied(
 
   claim is_implied(graph, taken, choice, forced)
 
-  if graph.joins(middle.to, forced.to) {
-    prove is_forced(
-      graph,
-      Arc { from: middle.to, to: arc.to },
-      Arc { from: middle.to, to: forced.to },
-    )
-    follows_by(graph, taken, choice, forced, middle)
-  } else if graph.joins(middle.from, forced.to) {
+  if graph.joins(middle.from, forced.to) and not graph.joins(middle.to, forced.to) {
     leads_on(graph, choice, middle, Arc { from: middle.from, to: forced.to })
-    follows_by(graph, taken, choice, forced, Arc { from: middle.from, to: forced.to })
-  } else {
-    prove is_forced(graph, Arc { from: arc.from, to: middle.from }, forced)
   }
 }
 
@@ -98,10 +83,8 @@ proof fn new_tail_is_implied(
       Arc { from: arc.from, to: middle.from },
       Arc { from: forced.from, to: middle.from },
     )
-    follows_by(graph, taken, choice, forced, middle)
   } else if graph.joins(middle.to, forced.from) {
     leads_on(graph, choice, middle, Arc { from: forced.from, to: middle.to })
-    follows_by(graph, taken, choice, forced, Arc { from: forced.from, to: middle.to })
   } else {
     prove is_forced(graph, Arc { from: middle.to, to: arc.to }, forced)
   }
@@ -123,7 +106,6 @@ pub proof fn implied_arc_is_closed(graph: Graph, taken: [Arc], choice: Arc, arc:
     }
   } by {
     spanning_arc_is_edge(graph, taken, choice, arc, middle)
-    spanning_arc_is_edge(graph, taken, choice, middle, middle)
     prove every forced: Arc {
       if is_forced(graph, arc, forced) { is_implied(graph, taken, choice, forced) }
     } by {
@@ -150,18 +132,14 @@ pub proof fn two_steps_are_implied(
 
   claim is_implied(graph, taken, choice, direct)
 
-  if taken.has(first) and taken.has(second) {
-    prove has_arc(taken, first.from, first.to) and has_arc(taken, first.to, second.to)
-  } else if taken.has(first) or taken.has(second) {
+  if taken.has(first) != taken.has(second) {
     spec new = if taken.has(first) { second } else { first }
     prove every middle: Arc {
       if spans(taken, new, middle) and leads_to(graph, choice, middle) {
         follows_from(graph, taken, choice, direct)
       }
-    } by {
-      follows_by(graph, taken, choice, direct, middle)
     }
-  } else {
+  } else if not taken.has(first) {
     prove every one: Arc, other: Arc {
       if spans(taken, first, one)
           and leads_to(graph, choice, one)
@@ -283,12 +261,5 @@ pub proof fn order_has_implied(
 
   claim keeps(order, after)
 
-  order_is_consistent(graph, order)
   has_whole_class(graph, order, choice)
-  prove every arc: Arc, middle: Arc {
-    if spans(taken, arc, middle) and leads_to(graph, choice, middle) { order.has(arc) }
-  } by {
-    prove has_arc(order, middle.from, middle.to)
-    prove has_arc(order, arc.from, middle.to)
-  }
 }

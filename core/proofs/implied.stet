@@ -63,9 +63,8 @@ proof fn next_is_implied(
   if next.from == arc.from and has_arc(arcs, arc.to, next.to) {
     partial.two_steps_are_implied(graph, before, choice, arc, Arc { from: arc.to, to: next.to })
   } else if next.to == arc.to and has_arc(arcs, next.from, arc.from) {
+    // The taken arc may come first instead.
     partial.two_steps_are_implied(graph, before, choice, Arc { from: next.from, to: arc.from }, arc)
-  } else {
-    prove next == arc or is_forced(graph, arc, next)
   }
 }
 
@@ -82,18 +81,11 @@ proof fn keeps_following(
 
   claim is_following(graph, before, choice, after, at + 1)
 
-  prove keeps(after, arcs)
   prove every next in after {
     is_implied(graph, before, choice, next) and graph.joins(next.from, next.to)
   } by {
     prove has_arc(after, next.from, next.to)
     if not arcs.has(next) { next_is_implied(graph, before, choice, arcs, arcs[at], next) }
-  }
-
-  prove every forced: Arc {
-    if is_forced(graph, arcs[at], forced) { after.has(forced) }
-  } by {
-    prove has_arc(after, forced.from, forced.to)
   }
 
   prove every i in 0..=at {

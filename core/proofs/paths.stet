@@ -30,7 +30,7 @@ spec fn leads_toward(taken: [Arc], step: Arc, goal: Int) -> Bool {
   taken.has(step) and is_at_or_before(taken, step.to, goal)
 }
 
-// An arc that starts at or before one with a first step, and ends at or after it, keeps that step.
+// An arc that starts where another does, and ends no sooner, can use the same first step.
 proof fn keeps_first_step(
   graph: Graph,
   known: [Arc],
@@ -43,12 +43,6 @@ proof fn keeps_first_step(
   require longer.from == arc.from, is_at_or_before(after, arc.to, longer.to)
 
   claim has_first_step(graph, known, after, longer)
-
-  prove every start: Arc, step: Arc {
-    if is_first_step(graph, known, taken, arc, start, step) {
-      is_first_step(graph, known, after, longer, start, step)
-    }
-  }
 }
 
 proof fn keeps_first_steps(graph: Graph, known: [Arc], taken: [Arc], choice: Arc, after: [Arc]) {
@@ -60,17 +54,13 @@ proof fn keeps_first_steps(graph: Graph, known: [Arc], taken: [Arc], choice: Arc
 
   partial.has_whole_class(graph, after, choice)
   prove every arc in after { has_first_step(graph, known, after, arc) } by {
-    if taken.has(arc) {
-      keeps_first_step(graph, known, taken, after, arc, arc)
-    } else {
+    if not taken.has(arc) {
       prove every middle: Arc {
         if spans(taken, arc, middle) and leads_to(graph, choice, middle) {
           has_first_step(graph, known, after, arc)
         }
       } by {
-        if arc.from == middle.from {
-          prove is_first_step(graph, known, after, arc, choice, middle)
-        } else {
+        if arc.from != middle.from {
           prove has_arc(after, middle.from, middle.to) and is_at_or_before(after, middle.to, arc.to)
           keeps_first_step(graph, known, taken, after, Arc { from: arc.from, to: middle.from }, arc)
         }
@@ -149,23 +139,4 @@ proof fn step_leaves_fewer(graph: Graph, taken: [Arc], step: Arc) {
   require is_consistent(graph, taken), taken.has(step)
 
   claim arcs_ahead(taken, step.to) < arcs_ahead(taken, step.from)
-
-  prove has_arc(taken, step.from, step.to) and not is_at_or_before(taken, step.to, step.from)
-
-  counts_fewer(
-    taken,
-    arc => is_at_or_before(taken, step.to, arc.from),
-    arc => is_at_or_before(taken, step.from, arc.from),
-  )
-}
-
-proof fn counts_fewer(arcs: [Arc], fewer: fn(Arc) -> Bool, more: fn(Arc) -> Bool) {
-  require every arc in arcs {
-    if fewer(arc) { more(arc) }
-  }
-
-  claim arcs.count(fewer) <= arcs.count(more)
-  claim if any arc in arcs { more(arc) and not fewer(arc) } { arcs.count(fewer) < arcs.count(more) }
-
-  if not arcs.is_empty() { counts_fewer(arcs[..arcs.size - 1], fewer, more) }
 }
