@@ -110,7 +110,7 @@ Reversing every arc rules out the other choice too. The chain in `:order_only` i
 |-|-|-|
 | `orient` | 1,000,000 nested folders, with 5.9 million pairs | 6 s |
 | `orient` | 1,000,000 nodes, each paired with one of 64 others | 0.3 s |
-| `orient_with` | the same 1,000,000 folders, knowing half of the directions | 11 s |
+| `orient_with` | 1,000,000 nested folders, knowing half of the directions | 11 s |
 | `find_orderings` | 1,000 nodes | 0.04 s |
 | `find_orderings` | 5,000 nodes | 3 to 5 s |
 | `find_orderings` | 10,000 nodes | 20 to 60 s, and up to 2.3 GB |
