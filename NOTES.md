@@ -1,7 +1,7 @@
 # Notes
 
 ## Open questions about the spec
-- **Should the check of a clash look at more than its chains?** The ticket defines a clash by its chains, so the check doesn't ask whether the graph has an order, or whether the known directions that no chain starts at are edges. What it accepts always shows that no order keeps my directions. The alternative is to reject a clash wherever the call would have given a contradiction or a refusal, which makes the check as slow as the call.
+- **Which guesses should give way when they can't all follow the sizes?** The ticket has every guess point from smaller to larger, but that isn't always an order. For pairs 0–1 and 1–2 with sizes 1, 2, 3, it gives 0->1 and 1->2 with no edge 0–2, which breaks rule 2. On just such inputs rule 2 wins: each free choice follows the sizes, and the other guesses follow from those, so I get 0->1 and 2->1. An early edge, even a tie, can then turn many later ones against their sizes. The alternatives are to decide the edges with the largest differences in size first, or to refuse such sizes, though the ticket calls them only a hint.
 
 ## Rules that must always hold
 1. Every pair that I give gets exactly one direction, and no other pair gets one.
@@ -12,13 +12,17 @@
 6. If two such orderings exist, and an order keeps my known directions, I get them.
 7. When several orders or pairs of lists fit, I get the one that README.md's steps give.
 8. No part of my answer depends on how I list the pairs. Apart from a refusal, none depends on the sequence of my known directions, or on repeats.
-9. Making a graph and orienting it take memory in proportion to the nodes and pairs, and time roughly in proportion to the nodes, pairs and triangles, however the nodes are numbered. Known directions count as pairs.
+9. Making a graph and orienting it take memory in proportion to the nodes and pairs, and time roughly in proportion to the nodes, pairs and triangles, however the nodes are numbered. Known directions count as pairs, and sizes as nodes.
 10. If any order keeps all my known directions, I get one that does. Otherwise I get a contradiction or a clash, and can check each step of it.
 11. An arc is called settled exactly when no order that keeps my known directions reverses it.
 12. An edge is a free choice exactly when it could still point either way, given my known directions and the order's directions on all earlier edges.
+13. Sizes never change which arcs are settled.
+14. Where my pairs and known directions give a contradiction or a clash, I get the very same one with any sizes that aren't refused.
 
 ## Other rules
 - A pair that's given twice, either way round, is one edge.
 - A known direction that isn't an edge is refused before any other answer. If it names an unknown node twice, it's refused for the unknown node, as a pair is.
-- Every arc of a clash is an edge, even in a chain of one arc.
+- With sizes, each guess points from the smaller size to the larger, and between equal sizes from the lower node to the higher, whenever that gives an order. Otherwise only the free choices are sure to. Sizes don't direct the missing edges.
+- Sizes are refused unless there's exactly one for each node, and I'm told both counts. Only a bad known direction comes before that refusal.
+- Every arc of a clash is an edge, even in a chain of one arc. The check of a clash looks only at its chains.
 - About 10,000 nodes is enough for two lists, and the package sets no limit.
