@@ -42,6 +42,41 @@ pub fn orient_with(graph: Graph, known: [Arc]) -> GuidedOrientation {
 
   claim if result is :clash(chains) { clashes(graph, known, chains) and can_be_oriented(graph) }
 
+  var search = match take settle(graph, known) {
+    :kept(so_far) => so_far
+    :contradiction(chain) => return :contradiction(chain)
+    :clash(chains) => return :clash(chains)
+  }
+
+  proof needed_arcs_are_settled(graph, known, search.trail.arcs)
+  settled = search.order_so_far(graph)
+  free_choices = search.choose_the_rest(graph, proof_only(known))
+  spec all = search.trail.arcs
+  prove every a: Int, b: Int { row_has(search.unused_into, a, b) == has_arc(all, a, b) }
+  order = Order { later: take search.unused_into }
+  proof explains_order(graph, known, free_choices, all, order)
+  :transitive(order, Certainty { settled, free_choices })
+}
+
+type Settling = kept(Search) | contradiction(List<Arc>) | clash(List<List<Arc>>)
+
+// Takes the known directions and all that follows from them, and makes no guess.
+fn settle(graph: Graph, known: [Arc]) -> Settling {
+  proved require are_edges(graph, known) and is_sorted_without_repeats(known)
+  claim if result is :kept(search) {
+    search.matches(graph)
+      and can_be_oriented(graph)
+      and is_consistent(graph, search.trail.arcs)
+      and keeps(search.trail.arcs, known)
+      and is_needed(graph, known, [], search.trail.arcs)
+  }
+
+  claim if result is :contradiction(chain) {
+    contradicts(graph, chain) and identical(orient(graph), :contradiction(chain))
+  }
+
+  claim if result is :clash(chains) { clashes(graph, known, chains) and can_be_oriented(graph) }
+
   match take orient(graph) {
     :transitive(_) => {}
     :contradiction(chain) => return :contradiction(chain)
@@ -63,14 +98,7 @@ pub fn orient_with(graph: Graph, known: [Arc]) -> GuidedOrientation {
     }
   }
 
-  proof needed_arcs_are_settled(graph, known, search.trail.arcs)
-  settled = search.order_so_far(graph)
-  free_choices = search.choose_the_rest(graph, proof_only(known))
-  spec all = search.trail.arcs
-  prove every a: Int, b: Int { row_has(search.unused_into, a, b) == has_arc(all, a, b) }
-  order = Order { later: take search.unused_into }
-  proof explains_order(graph, known, free_choices, all, order)
-  :transitive(order, Certainty { settled, free_choices })
+  :kept(search)
 }
 
 // Returns the arcs that have been taken, which may leave some edges undirected.
