@@ -13,6 +13,7 @@ import ./core/orientation
 pub type Graph = graphs.Graph
 pub type BadPair = graphs.BadPair
 pub type BadDirection = graphs.BadDirection
+pub type BadSizes = graphs.BadSizes
 pub type Arc = graphs.Arc
 pub type Order = orientation.Order
 pub type Orientation = orientation.Orientation
@@ -113,7 +114,7 @@ pub fn orient_with(graph: Graph, known: [Arc]) -> GuidedOrientation fails BadDir
   claim if graphs.can_be_kept(graph, known) { succeeds and result is :transitive(_, _) }
 
   sorted = graphs.checked_directions(graph, known)
-  answer = orientation.orient_with(graph, sorted)
+  answer = orientation.orient_with(graph, sorted, sizes: none)
   proof orientation.holds_for_any_listing(graph, known, sorted, answer)
   answer
 }
@@ -170,4 +171,13 @@ pub fn find_orderings_with(graph: Graph, known: [Arc]) -> GuidedFinding fails Ba
       :order_only(order, certainty, chain)
     }
   }
+}
+
+// Like `orient_with`, but it guesses from the smaller node to the larger, as far as an order can.
+// `sizes` has one for each node, by its number. It fails if there are more or fewer.
+pub fn orient_by_size(graph: Graph, known: [Arc], sizes: [Int]) -> GuidedOrientation
+    fails BadDirection | BadSizes {
+  sorted = graphs.checked_directions(graph, known)
+  graphs.check_sizes(graph, sizes)
+  orientation.orient_with(graph, sorted, sizes)
 }

@@ -1,6 +1,6 @@
 // An undirected graph, whose edges are the pairs that are known to be comparable.
 
-part chain, known, proofs/loops
+part chain, known, sizes, proofs/loops
 
 import ./node_set { NodeSet, same_members_are_identical }
 

@@ -33,7 +33,7 @@ pub fn Certainty.settled_arcs(self) -> List<Arc> {
   @settled.arcs()
 }
 
-pub fn orient_with(graph: Graph, known: [Arc]) -> GuidedOrientation {
+pub fn orient_with(graph: Graph, known: [Arc], sizes: [Int]?) -> GuidedOrientation {
   proved require are_edges(graph, known) and is_sorted_without_repeats(known)
   claim if result is :transitive(order, certainty) { is_answer(graph, known, order, certainty) }
   claim if result is :contradiction(chain) {
@@ -50,7 +50,7 @@ pub fn orient_with(graph: Graph, known: [Arc]) -> GuidedOrientation {
 
   proof needed_arcs_are_settled(graph, known, search.trail.arcs)
   settled = search.order_so_far(graph)
-  free_choices = search.choose_the_rest(graph, proof_only(known))
+  free_choices = search.choose_the_rest(graph, sizes, proof_only(known))
   spec all = search.trail.arcs
   prove every a: Int, b: Int { row_has(search.unused_into, a, b) == has_arc(all, a, b) }
   order = Order { later: take search.unused_into }
@@ -128,9 +128,14 @@ fn Search.order_so_far(self, graph: Graph) -> Order {
   Order { later }
 }
 
-// Points each edge that's still undirected from its lower node to its higher one, and returns those
-// choices.
-fn Search.choose_the_rest(edit self, graph: Graph, known: ProofOnly<[Arc]>) -> List<Arc> {
+// Guesses at each edge that's still undirected, and returns those choices. What a choice implies is
+// taken whatever the sizes say, or else two steps might have no direct edge.
+fn Search.choose_the_rest(
+  edit self,
+  graph: Graph,
+  sizes: [Int]?,
+  known: ProofOnly<[Arc]>,
+) -> List<Arc> {
   proved require @matches(graph) and can_be_oriented(graph) and is_consistent(graph, @trail.arcs)
   proved require keeps(@trail.arcs, known) and is_needed(graph, known, [], @trail.arcs)
   claim @matches(graph)
@@ -158,10 +163,11 @@ fn Search.choose_the_rest(edit self, graph: Graph, known: ProofOnly<[Arc]>) -> L
         and @has_taken(arc.reversed()) == has_arc(@trail.arcs, to, from)
       if @has_taken(arc) or @has_taken(arc.reversed()) { continue }
       spec taken = @trail.arcs
-      @add_with_implied(graph, arc)
-      proof keeps_choosing(graph, known, choices, taken, arc, @trail.arcs)
+      choice = guess_between(from, to, sizes)
+      @add_with_implied(graph, choice)
+      proof keeps_choosing(graph, known, choices, taken, choice, @trail.arcs)
       prove directs_up_to(graph, @trail.arcs, from, to + 1)
-      choices.push(arc)
+      choices.push(choice)
     }
   }
 

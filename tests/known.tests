@@ -3,7 +3,7 @@
 import hiddenorder { Arc, Graph, find_orderings, find_orderings_with, orient, orient_with }
 import random
 import ./arcs { as_arcs, as_pairs }
-import ./model { Pairs }
+import ./model { Pairs, random_directions }
 
 type Outcome = transitive | contradiction | clash
 
@@ -75,12 +75,6 @@ test "every graph of up to four nodes, with every set of known directions" {
       for known in sets { _ = outcome(size, pairs, known) }
     }
   }
-}
-
-// Some of the edges, each pointing either way.
-fn random_directions(pairs: Pairs, count: Int, edit rng: random.Rng) -> Pairs {
-  arcs = model.edge_set(pairs).keys()
-  if arcs.is_empty() { [] } else { List.filled_by(count, _ => arcs[rng.below(arcs.size)]) }
 }
 
 test "graphs of five to seven nodes, with a few known directions" {

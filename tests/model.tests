@@ -81,6 +81,12 @@ pub fn nested_orders(nodes: [Int], edit rng: random.Rng) -> Pairs {
   pairs
 }
 
+// Some of the edges, each pointing either way.
+pub fn random_directions(pairs: Pairs, count: Int, edit rng: random.Rng) -> Pairs {
+  arcs = edge_set(pairs).keys()
+  if arcs.is_empty() { [] } else { List.filled_by(count, _ => arcs[rng.below(arcs.size)]) }
+}
+
 pub fn edge_set(pairs: Pairs) -> Set<(Int, Int)> { Set.of(pairs + pairs.map(((a, b)) => (b, a))) }
 
 pub fn is_transitive_orientation(size: Size, pairs: Pairs, arcs: Pairs) -> Bool {
@@ -146,13 +152,21 @@ pub fn can_be_oriented(size: Size, pairs: Pairs) -> Bool {
   first_orientation(size, pairs) is not none
 }
 
+// Each edge once, in the same sequence, from the smaller size to the larger. Without sizes, or
+// between equal ones, it's from the lower node to the higher.
+pub fn guesses(pairs: Pairs, sizes: [Int]?) -> Pairs {
+  edges = sorted_edges(pairs)
+  given = sizes else return edges
+  edges.map(((a, b)) => if (given[a], a) < (given[b], b) { (a, b) } else { (b, a) })
+}
+
 // Every order that keeps the known directions, with its arcs in the sequence of their edges. Of two
-// orders, the one that points from lower to higher where they first differ comes first.
-pub fn orders_keeping(size: Size, pairs: Pairs, known: Pairs) -> List<Pairs> {
+// orders, the one that has the guess for the edge where they first differ comes first.
+pub fn orders_keeping(size: Size, pairs: Pairs, known: Pairs, sizes: [Int]? = none) -> List<Pairs> {
   edges = edge_set(pairs)
   var orders: List<Pairs> = [[]]
-  for (low, high) in sorted_edges(pairs) {
-    orders = orders.flat_map(arcs => List.filled(1, arcs + [(low, high)]) + [arcs + [(high, low)]])
+  for (from, to) in guesses(pairs, sizes) {
+    orders = orders.flat_map(arcs => List.filled(1, arcs + [(from, to)]) + [arcs + [(to, from)]])
 
     // This only saves time, by dropping those with two steps that can no longer get a direct arc.
     orders.retain(
@@ -204,17 +218,22 @@ pub fn order_by_hand(size: Size, pairs: Pairs) -> Pairs {
   taken.keys().sorted()
 }
 
-// The steps in README.md's "Known directions", for directions that some order keeps. Returns the
-// arcs, the settled arcs and the free choices.
-pub fn guided_by_hand(size: Size, pairs: Pairs, known: Pairs) -> (Pairs, Pairs, Pairs) {
+// The steps in README.md's "Known directions" and "Guessing by size", for directions that some
+// order keeps. Returns the arcs, the settled arcs and the free choices.
+pub fn guided_by_hand(
+  size: Size,
+  pairs: Pairs,
+  known: Pairs,
+  sizes: [Int]? = none,
+) -> (Pairs, Pairs, Pairs) {
   edges = edge_set(pairs)
   var taken = Set<(Int, Int)>(), choices: Pairs = []
   direct_by_hand(size, edges, known, edit taken)
   settled = taken.keys().sorted()
-  for (low, high) in sorted_edges(pairs) {
-    if taken.has((low, high)) or taken.has((high, low)) { continue }
-    choices.push((low, high))
-    direct_by_hand(size, edges, [(low, high)], edit taken)
+  for (from, to) in guesses(pairs, sizes) {
+    if taken.has((from, to)) or taken.has((to, from)) { continue }
+    choices.push((from, to))
+    direct_by_hand(size, edges, [(from, to)], edit taken)
   }
 
   (taken.keys().sorted(), settled, choices)

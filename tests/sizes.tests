@@ -1,0 +1,160 @@
+// Sizes direct the guesses, as far as an order allows, and change nothing else.
+
+import hiddenorder { Arc, BadSizes, Graph, orient_by_size, orient_with }
+import random
+import ./arcs { as_arcs, as_pairs }
+import ./model { Pairs, random_directions }
+
+type Outcome = all_by_size | some_against_size | contradiction | clash
+
+// Checks the answer against the one without sizes, and against trying every order. Returns which
+// kind it was.
+fn outcome(size: Size, pairs: Pairs, known: Pairs, sizes: [Int]) -> Outcome {
+  graph = Graph(size, pairs)
+  plain = orient_with(graph, as_arcs(known))
+  answer = orient_by_size(graph, as_arcs(known), sizes)
+  :transitive(order, certainty) = answer else {
+    expect answer == plain
+    return if answer is :clash(_) { :clash } else { :contradiction }
+  }
+
+  expect plain is :transitive(_, marks) and marks.settled_arcs() == certainty.settled_arcs()
+  orders = model.orders_keeping(size, pairs, known, sizes)
+  expect as_pairs(order.arcs()) == orders[0].sorted()
+  expect as_pairs(certainty.free_choices) == model.free_choices(orders)
+
+  // If pointing every edge that isn't settled by its sizes gives an order, that's the answer.
+  settled = model.settled_arcs(orders)
+  wanted =
+    model.guesses(pairs, sizes).map(((a, b)) => if settled.has((b, a)) { (b, a) } else { (a, b) })
+  if not model.is_transitive_orientation(size, pairs, wanted) { return :some_against_size }
+  expect as_pairs(order.arcs()) == wanted.sorted()
+  :all_by_size
+}
+
+test "every graph of up to four nodes, with every way that their sizes can compare" {
+  set_time_limit(120s)
+  for size in 0..=4 {
+    var size_lists: List<List<Int>> = [[]]
+    for _ in 0..size {
+      size_lists = size_lists.flat_map(sizes => List.filled_by(size, next => sizes + [next - 1]))
+    }
+
+    for number in 0..(1 << model.all_pairs(size).size) {
+      for sizes in size_lists {
+        _ = outcome(size, model.numbered_graph(size, number), [], sizes)
+      }
+    }
+  }
+}
+
+// Some repeat, and some are zero or negative.
+fn random_sizes(count: Size, edit rng: random.Rng) -> List<Int> {
+  List.filled_by(count, _ => rng.below(count) - 2)
+}
+
+test "graphs of three to seven nodes, with sizes and a few known directions" {
+  set_time_limit(120s)
+  var rng = random.new(1), seen = Set<Outcome>()
+  for _ in 0..2_000 {
+    size = 3 + rng.below(5)
+    pairs = model.all_pairs(size).filter(_ => rng.below(3) > 0)
+    known = random_directions(pairs, rng.below(4), edit rng)
+    seen.add(outcome(size, pairs, known, random_sizes(size, edit rng)))
+  }
+
+  expect seen.size == 4
+}
+
+test "a guess goes against the sizes where following them would leave two steps with no edge" {
+  path = Graph(3, [(0, 1), (1, 2)])
+  :transitive(order, certainty) = orient_by_size(path, [], each([1, 2, 3], [5, 5, 5], [5, 5, 9]))
+    else panic("a path has an order")
+  expect "{order.arcs()} {certainty.free_choices}" == "[0->1, 2->1] [0->1]"
+}
+
+test "a guess goes against the sizes where following them would close a loop with a known direction" {
+  triangle = Graph(3, model.ring(3))
+  :transitive(order, certainty) = orient_by_size(triangle, as_arcs([(0, 2)]), [30, 20, 10])
+    else panic("one direction can't clash")
+  expect "{order.arcs()} {certainty.free_choices}" == "[0->2, 1->0, 1->2] [1->0]"
+  expect "{certainty.settled_arcs()}" == "[0->2]"
+}
+
+test "sizes can be as far apart as two Ints" {
+  sizes = [Int.max_value(), Int.min_value(), 0]
+  expect outcome(3, model.ring(3), [], sizes) is :all_by_size
+}
+
+type NodeCount = Int where 0 <= it <= 140
+type KnownCount = Int where 0 <= it <= 40
+
+test "sizes give what the README's steps give" (size: NodeCount, count: KnownCount, seed: u64) {
+  set_time_limit(120s)
+  var rng = random.new(seed)
+  pairs = model.nested_orders(model.shuffled_nodes(size, edit rng), edit rng)
+  var truth = model.renumbered(size, model.order_by_hand(size, pairs), edit rng)
+  rng.shuffle(edit truth)
+  known = copy truth.first_items(count)
+  sizes = random_sizes(size, edit rng)
+  :transitive(order, certainty) =
+    orient_by_size(Graph(size, truth), as_arcs(known), sizes) else panic("the truth clashed")
+  expect (
+    as_pairs(order.arcs()),
+    as_pairs(certainty.settled_arcs()),
+    as_pairs(certainty.free_choices),
+  ) == model.guided_by_hand(size, truth, known, sizes)
+}
+
+test "equal sizes give the same answer as no sizes" (
+  size: NodeCount,
+  count: KnownCount,
+  same: Int,
+  seed: u64,
+) {
+  var rng = random.new(seed)
+  pairs = model.nested_orders(model.shuffled_nodes(size, edit rng), edit rng)
+  graph = Graph(size, pairs)
+  known = as_arcs(random_directions(pairs, count, edit rng))
+  expect orient_by_size(graph, known, List.filled(size, same)) == orient_with(graph, known)
+}
+
+test "true sizes find the true order of 3,000 folders, and each arc is still a guess" {
+  var rng = random.new(1), holders: List<List<Int>> = [[]]
+  for folder in 1..3_000 {
+    parent = rng.below(folder)
+    holders.push(holders[parent] + [parent])
+  }
+
+  // Each folder has a byte of its own, along with those of the folders inside it.
+  numbers = model.shuffled_nodes(holders.size, edit rng)
+  var truth: Pairs = [], bytes = List.filled(holders.size, 1)
+  for inner, outers in holders {
+    for outer in outers {
+      truth.push((numbers[inner], numbers[outer]))
+      bytes[numbers[outer]] += 1
+    }
+  }
+
+  :transitive(order, certainty) =
+    orient_by_size(Graph(holders.size, truth), [], bytes) else panic("real folders have an order")
+  expect as_pairs(order.arcs()) == truth.sorted() and certainty.settled_arcs().is_empty()
+}
+
+test "too few or too many sizes are refused, after a bad direction and before a clash" {
+  count = each(0, 2, 4)
+  sizes = List.filled(count, 7)
+  path = Graph(3, [(0, 1), (1, 2)])
+  expect orient_by_size(path, [], sizes) fails BadSizes { size_count: count, node_count: 3 }
+  expect orient_by_size(path, as_arcs([(0, 1), (1, 0)]), sizes) fails BadSizes {
+    size_count: count,
+    node_count: 3,
+  }
+
+  expect orient_by_size(path, as_arcs([(0, 2)]), sizes) fails :no_edge(0, Arc { from: 0, to: 2 })
+}
+
+test "refused sizes print with both counts" {
+  expect "{BadSizes { size_count: 3, node_count: 5 }}" == "got 3 sizes for 5 nodes"
+  expect "{BadSizes { size_count: 1, node_count: 0 }}" == "got 1 size for 0 nodes"
+}
