@@ -156,7 +156,27 @@ pub fn find_orderings_with(graph: Graph, known: [Arc]) -> GuidedFinding fails Ba
     result is not :order_only(_, _, _)
   }
 
-  (order, certainty) = match take orient_with(graph, known) {
+  add_lists(graph, orient_with(graph, known))
+}
+
+// Like `orient_with`, but it guesses from the smaller node to the larger, as far as an order can.
+// `sizes` has one for each node, by its number. It fails if there are more or fewer.
+pub fn orient_by_size(graph: Graph, known: [Arc], sizes: [Int]) -> GuidedOrientation
+    fails BadDirection | BadSizes {
+  sorted = graphs.checked_directions(graph, known)
+  graphs.check_sizes(graph, sizes)
+  orientation.orient_with(graph, sorted, sizes)
+}
+
+// Like `find_orderings`, but the lists reproduce the order that `orient_by_size` gives.
+pub fn find_orderings_by_size(graph: Graph, known: [Arc], sizes: [Int]) -> GuidedFinding
+    fails BadDirection | BadSizes {
+  add_lists(graph, orient_by_size(graph, known, sizes))
+}
+
+// Looks for two lists that reproduce the answer's order, if it has one.
+fn add_lists(graph: Graph, take answer: GuidedOrientation) -> GuidedFinding {
+  (order, certainty) = match take answer {
     :transitive(found, marks) => (found, marks)
     :contradiction(chain) => return :contradiction(chain)
     :clash(chains) => return :clash(chains)
@@ -171,13 +191,4 @@ pub fn find_orderings_with(graph: Graph, known: [Arc]) -> GuidedFinding fails Ba
       :order_only(order, certainty, chain)
     }
   }
-}
-
-// Like `orient_with`, but it guesses from the smaller node to the larger, as far as an order can.
-// `sizes` has one for each node, by its number. It fails if there are more or fewer.
-pub fn orient_by_size(graph: Graph, known: [Arc], sizes: [Int]) -> GuidedOrientation
-    fails BadDirection | BadSizes {
-  sorted = graphs.checked_directions(graph, known)
-  graphs.check_sizes(graph, sizes)
-  orientation.orient_with(graph, sorted, sizes)
 }

@@ -1,8 +1,9 @@
 // Known directions give what trying every order gives.
 
-import hiddenorder { Arc, Graph, find_orderings, find_orderings_with, orient, orient_with }
+import hiddenorder { Arc, Graph, find_orderings_with, orient, orient_with }
 import random
 import ./arcs { as_arcs, as_pairs }
+import ./findings { check_finding }
 import ./model { Pairs, random_directions }
 
 type Outcome = transitive | contradiction | clash
@@ -15,23 +16,13 @@ fn check_clash(size: Size, pairs: Pairs, known: Pairs, chains: List<Pairs>) {
   expect model.edge_set(arcs).size == 2 * arcs.size and chains[chains.size - 1].size == 1
 }
 
-// Asking for two lists gives the same answer, and treats the missing edges as it always has.
 fn check_lists(size: Size, pairs: Pairs, known: Pairs) {
   graph = Graph(size, pairs)
-  orientation = orient_with(graph, as_arcs(known))
-  match find_orderings_with(graph, as_arcs(known)) {
-    :two_orderings(order, certainty, lists) => {
-      expect orientation == :transitive(order, certainty)
-      expect (lists.first, lists.second) == model.lists_for(size, as_pairs(order.arcs()))
-      expect model.agreements(lists.first, lists.second) == as_pairs(order.arcs())
-    }
-    :order_only(order, certainty, chain) => {
-      expect orientation == :transitive(order, certainty)
-      expect find_orderings(graph) is :order_only(_, plain) and plain == chain
-    }
-    :contradiction(chain) => expect orientation == :contradiction(chain)
-    :clash(chains) => expect orientation == :clash(chains)
-  }
+  check_finding(
+    graph,
+    orient_with(graph, as_arcs(known)),
+    find_orderings_with(graph, as_arcs(known)),
+  )
 }
 
 // Checks the answer by the model, and returns which kind it was.

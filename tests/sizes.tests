@@ -1,8 +1,9 @@
 // Sizes direct the guesses, as far as an order allows, and change nothing else.
 
-import hiddenorder { Arc, BadSizes, Graph, orient_by_size, orient_with }
+import hiddenorder { Arc, BadSizes, Graph, find_orderings_by_size, orient_by_size, orient_with }
 import random
 import ./arcs { as_arcs, as_pairs }
+import ./findings { check_finding }
 import ./model { Pairs, random_directions }
 
 type Outcome = all_by_size | some_against_size | contradiction | clash
@@ -13,6 +14,7 @@ fn outcome(size: Size, pairs: Pairs, known: Pairs, sizes: [Int]) -> Outcome {
   graph = Graph(size, pairs)
   plain = orient_with(graph, as_arcs(known))
   answer = orient_by_size(graph, as_arcs(known), sizes)
+  check_finding(graph, answer, find_orderings_by_size(graph, as_arcs(known), sizes))
   :transitive(order, certainty) = answer else {
     expect answer == plain
     return if answer is :clash(_) { :clash } else { :contradiction }
@@ -97,8 +99,10 @@ test "sizes give what the README's steps give" (size: NodeCount, count: KnownCou
   rng.shuffle(edit truth)
   known = copy truth.first_items(count)
   sizes = random_sizes(size, edit rng)
-  :transitive(order, certainty) =
-    orient_by_size(Graph(size, truth), as_arcs(known), sizes) else panic("the truth clashed")
+  graph = Graph(size, truth)
+  answer = orient_by_size(graph, as_arcs(known), sizes)
+  check_finding(graph, answer, find_orderings_by_size(graph, as_arcs(known), sizes))
+  :transitive(order, certainty) = answer else panic("the truth clashed")
   expect (
     as_pairs(order.arcs()),
     as_pairs(certainty.settled_arcs()),
