@@ -8,6 +8,7 @@
 import exec
 import hiddenorder { Arc, Graph }
 import random
+import tasks
 import ./shapes { Pairs }
 
 // How much more each unit of a graph may cost at the larger size. It allows for binary searches,
@@ -91,6 +92,18 @@ pub fn orients_with(shape: Shape, size: Size, knowledge: Knowledge) -> Bool {
   }
 }
 
+pub fn orients_by_size(shape: Shape, size: Size) -> Bool {
+  graph = Graph.new(size, shape.pairs(size))
+  orientation = hiddenorder.orient_by_size(graph, [], shapes.random_sizes(size))
+  (orientation is :transitive(_, _)) != (shape is :odd_ring)
+}
+
+pub fn finds_lists_by_size(shape: Shape, size: Size) -> Bool {
+  graph = Graph.new(size, shape.pairs(size))
+  hiddenorder.find_orderings_by_size(graph, [], shapes.random_sizes(size))
+    is :two_orderings(_, _, _)
+}
+
 pub fn finds_lists_with(shape: Shape, size: Size) -> Bool {
   pairs = shape.pairs(size)
   graph = Graph.new(size, pairs)
@@ -161,8 +174,8 @@ fn keeps_pace(title: Str, small: Run, large: Run) -> Bool {
   is_ok
 }
 
-fn orient_run(shape: Shape, size: Size) -> Run {
-  Run { cost: measure("orients(:{shape.name}, {size})"), allowance: orient_allowance(shape, size) }
+fn orient_run(call: Str, shape: Shape, size: Size) -> Run {
+  Run { cost: measure("{call}(:{shape.name}, {size})"), allowance: orient_allowance(shape, size) }
 }
 
 // There are at most two known directions for each pair, so the same allowance covers them.
@@ -202,30 +215,31 @@ fn cost_with_gaps(call: Str, shape: Shape, gaps: Int) -> Cost {
   measure("{call}(:{shape.name}, 1_024, {gaps})")
 }
 
-fn main() -> u8 {
+// Tries each call that finds an order.
+fn orders_keep_pace(shape: Shape) -> Bool {
   var results = List<Bool>()
-  for shape in Shape.all {
-    results.push(
-      keeps_pace(
-        "orient, {shape.name}",
-        orient_run(shape, shape.small),
-        orient_run(shape, shape.large),
-      )
-    )
-
-    for knowledge in Knowledge.all {
-      results.push(
-        keeps_pace(
-          "orient_with, {shape.name}, {knowledge.name}",
-          guided_run(shape, shape.small, knowledge),
-          guided_run(shape, shape.large, knowledge),
-        )
-      )
-    }
+  for call in ["orients", "orients_by_size"] {
+    small = orient_run(call, shape, shape.small)
+    results.push(keeps_pace("{call}, {shape.name}", small, orient_run(call, shape, shape.large)))
   }
 
+  for knowledge in Knowledge.all {
+    results.push(
+      keeps_pace(
+        "orient_with, {shape.name}, {knowledge.name}",
+        guided_run(shape, shape.small, knowledge),
+        guided_run(shape, shape.large, knowledge),
+      )
+    )
+  }
+
+  not results.has(false)
+}
+
+fn main() -> u8 {
+  var results = tasks.map(Shape.all, max_tasks: 3, shape => orders_keep_pace(shape))
   for shape in [Shape.no_edges, :folders, :full_ranking] {
-    for call in ["finds_lists", "finds_lists_with"] {
+    for call in ["finds_lists", "finds_lists_with", "finds_lists_by_size"] {
       small = lists_run(call, shape, 256)
       results.push(keeps_pace("{call}, {shape.name}", small, lists_run(call, shape, 1_024)))
     }

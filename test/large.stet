@@ -2,7 +2,7 @@
 // Pass a whole number to make each graph that many times larger.
 
 import hiddenorder { Arc, Graph }
-import ./shapes { Pairs, hubs, nested, ring, rising_pairs, shuffled }
+import ./shapes { Pairs, hubs, nested, random_sizes, ring, rising_pairs, shuffled }
 
 fn main() {
   scale = match Env.args() {
@@ -36,6 +36,19 @@ fn time_order(shape: Str, size: Size, pairs: Pairs) {
     hiddenorder.orient_with(Graph.new(size, pairs), known) else panic("the mirror wasn't kept")
   report("orient_with", shape, size, pairs, restart)
   if not known.all(arc => kept.precedes(arc.from, arc.to)) { panic("a direction was lost") }
+
+  sizes = random_sizes(size)
+  last_start = Clock.monotonic()
+  :transitive(_, certainty) =
+    hiddenorder.orient_by_size(Graph.new(size, pairs), [], sizes) else panic("sizes lost the order")
+  report("orient_by_size", shape, size, pairs, last_start)
+  check_choices(certainty.free_choices, sizes)
+}
+
+fn check_choices(choices: [Arc], sizes: [Int]) {
+  if choices.is_empty() or choices.any(arc => sizes[arc.from] > sizes[arc.to]) {
+    panic("the free choices don't follow the sizes")
+  }
 }
 
 // Some directions to know, which aren't those that the package would guess.
@@ -82,6 +95,16 @@ fn time_lists(shape: Str, size: Size, pairs: Pairs) {
   ) {
     panic("a direction was lost")
   }
+
+  sizes = random_sizes(size)
+  last_start = Clock.monotonic()
+  :two_orderings(_, certainty, _) = hiddenorder.find_orderings_by_size(
+    Graph.new(size, pairs),
+    [],
+    sizes,
+  ) else panic("sizes lost the lists")
+  report("find_orderings_by_size", shape, size, pairs, last_start)
+  check_choices(certainty.free_choices, sizes)
 }
 
 fn report(call: Str, shape: Str, size: Size, pairs: Pairs, start: MonotonicTime) {

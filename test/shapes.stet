@@ -10,6 +10,12 @@ pub fn shuffled(size: Size) -> List<Int> {
   nodes
 }
 
+// A size for each node, which says nothing about any of these graphs.
+pub fn random_sizes(count: Size) -> List<Int> {
+  var rng = random.new(2)
+  List.filled_by(count, _ => rng.below(count))
+}
+
 // Pairs each node of a tree with all those above it.
 pub fn nested(nodes: [Int], width: Size) -> Pairs {
   var pairs: Pairs = []
