@@ -99,7 +99,7 @@ pub fn orient_with(graph: Graph, known: [Arc]) -> GuidedOrientation fails BadDir
   claim succeeds == graphs.are_edges(graph, known)
   claim if fails problem { graphs.names_first_bad_direction(problem, graph, known) }
   claim if succeeds and result is :transitive(order, certainty) {
-    orientation.is_answer(graph, known, order, certainty)
+    orientation.is_answer(graph, known, none, order, certainty)
   }
 
   claim if succeeds and result is :contradiction(chain) {
@@ -115,7 +115,7 @@ pub fn orient_with(graph: Graph, known: [Arc]) -> GuidedOrientation fails BadDir
 
   sorted = graphs.checked_directions(graph, known)
   answer = orientation.orient_with(graph, sorted, sizes: none)
-  proof orientation.holds_for_any_listing(graph, known, sorted, answer)
+  proof orientation.holds_for_any_listing(graph, known, sorted, none, answer)
   answer
 }
 
@@ -126,14 +126,14 @@ pub fn find_orderings_with(graph: Graph, known: [Arc]) -> GuidedFinding fails Ba
   claim succeeds == graphs.are_edges(graph, known)
   claim if fails problem { graphs.names_first_bad_direction(problem, graph, known) }
   claim if succeeds and result is :two_orderings(order, certainty, lists) {
-    orientation.is_answer(graph, known, order, certainty)
+    orientation.is_answer(graph, known, none, order, certainty)
       and lists.first.size == graph.node_count()
       and lists.reproduce(order)
       and lists.are_first_for(graph.complement())
   }
 
   claim if succeeds and result is :order_only(order, certainty, chain) {
-    orientation.is_answer(graph, known, order, certainty)
+    orientation.is_answer(graph, known, none, order, certainty)
       and graphs.contradicts(graph.complement(), chain)
       and identical(orient(graph.complement()), :contradiction(chain))
   }
@@ -163,19 +163,87 @@ pub fn find_orderings_with(graph: Graph, known: [Arc]) -> GuidedFinding fails Ba
 // `sizes` has one for each node, by its number. It fails if there are more or fewer.
 pub fn orient_by_size(graph: Graph, known: [Arc], sizes: [Int]) -> GuidedOrientation
     fails BadDirection | BadSizes {
+  claim never panics
+  claim terminates
+  claim succeeds == (graphs.are_edges(graph, known) and sizes.size == graph.node_count())
+  claim if fails BadDirection(problem) { graphs.names_first_bad_direction(problem, graph, known) }
+  claim if fails BadSizes(problem) {
+    graphs.are_edges(graph, known) and graphs.gives_both_counts(problem, graph, sizes)
+  }
+
+  claim if succeeds and result is :transitive(order, certainty) {
+    orientation.is_answer(graph, known, sizes, order, certainty)
+  }
+
+  claim if succeeds and result is :contradiction(chain) {
+    graphs.contradicts(graph, chain)
+      and if orient(graph) returns plain { identical(plain, :contradiction(chain)) }
+  }
+
+  claim if succeeds and result is :clash(chains) {
+    graphs.clashes(graph, known, chains) and graphs.can_be_oriented(graph)
+  }
+
+  claim if graphs.can_be_kept(graph, known) and sizes.size == graph.node_count() {
+    succeeds and result is :transitive(_, _)
+  }
+
   sorted = graphs.checked_directions(graph, known)
   graphs.check_sizes(graph, sizes)
-  orientation.orient_with(graph, sorted, sizes)
+  answer = orientation.orient_with(graph, sorted, sizes)
+  proof orientation.holds_for_any_listing(graph, known, sorted, sizes, answer)
+  answer
 }
 
 // Like `find_orderings`, but the lists reproduce the order that `orient_by_size` gives.
 pub fn find_orderings_by_size(graph: Graph, known: [Arc], sizes: [Int]) -> GuidedFinding
     fails BadDirection | BadSizes {
+  claim never panics
+  claim terminates
+  claim succeeds == (graphs.are_edges(graph, known) and sizes.size == graph.node_count())
+  claim if fails BadDirection(problem) { graphs.names_first_bad_direction(problem, graph, known) }
+  claim if fails BadSizes(problem) {
+    graphs.are_edges(graph, known) and graphs.gives_both_counts(problem, graph, sizes)
+  }
+
+  claim if succeeds and result is :two_orderings(order, certainty, lists) {
+    orientation.is_answer(graph, known, sizes, order, certainty)
+      and lists.first.size == graph.node_count()
+      and lists.reproduce(order)
+      and lists.are_first_for(graph.complement())
+  }
+
+  claim if succeeds and result is :order_only(order, certainty, chain) {
+    orientation.is_answer(graph, known, sizes, order, certainty)
+      and graphs.contradicts(graph.complement(), chain)
+      and identical(orient(graph.complement()), :contradiction(chain))
+  }
+
+  claim if succeeds and result is :contradiction(chain) {
+    graphs.contradicts(graph, chain)
+      and if orient(graph) returns plain { identical(plain, :contradiction(chain)) }
+  }
+
+  claim if succeeds and result is :clash(chains) {
+    graphs.clashes(graph, known, chains) and graphs.can_be_oriented(graph)
+  }
+
+  claim if graphs.can_be_kept(graph, known) and sizes.size == graph.node_count() {
+    succeeds and result is :two_orderings(_, _, _) | :order_only(_, _, _)
+  }
+
+  claim if succeeds
+      and (orderings.has_two_lists(graph) or graphs.can_be_oriented(graph.complement())) {
+    result is not :order_only(_, _, _)
+  }
+
   add_lists(graph, orient_by_size(graph, known, sizes))
 }
 
 // Looks for two lists that reproduce the answer's order, if it has one.
 fn add_lists(graph: Graph, take answer: GuidedOrientation) -> GuidedFinding {
+  proved require if answer is :transitive(order, _) { order.orients(graph) }
+
   (order, certainty) = match take answer {
     :transitive(found, marks) => (found, marks)
     :contradiction(chain) => return :contradiction(chain)

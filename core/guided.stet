@@ -35,7 +35,11 @@ pub fn Certainty.settled_arcs(self) -> List<Arc> {
 
 pub fn orient_with(graph: Graph, known: [Arc], sizes: [Int]?) -> GuidedOrientation {
   proved require are_edges(graph, known) and is_sorted_without_repeats(known)
-  claim if result is :transitive(order, certainty) { is_answer(graph, known, order, certainty) }
+  proved require has_size_for_each(graph, sizes)
+  claim if result is :transitive(order, certainty) {
+    is_answer(graph, known, sizes, order, certainty)
+  }
+
   claim if result is :contradiction(chain) {
     contradicts(graph, chain) and identical(orient(graph), :contradiction(chain))
   }
@@ -54,7 +58,8 @@ pub fn orient_with(graph: Graph, known: [Arc], sizes: [Int]?) -> GuidedOrientati
   spec all = search.trail.arcs
   prove every a: Int, b: Int { row_has(search.unused_into, a, b) == has_arc(all, a, b) }
   order = Order { later: take search.unused_into }
-  proof explains_order(graph, known, free_choices, all, order)
+  proof explains_order(graph, known, sizes, free_choices, all, order)
+  proof follows_sizes_if_any_order_does(graph, known, sizes, free_choices, all, order)
   :transitive(order, Certainty { settled, free_choices })
 }
 
@@ -138,9 +143,11 @@ fn Search.choose_the_rest(
 ) -> List<Arc> {
   proved require @matches(graph) and can_be_oriented(graph) and is_consistent(graph, @trail.arcs)
   proved require keeps(@trail.arcs, known) and is_needed(graph, known, [], @trail.arcs)
+  proved require has_size_for_each(graph, sizes)
   claim @matches(graph)
     and fits(graph, known, @trail.arcs)
     and has_chosen(graph, known, result, @trail.arcs)
+    and follow_sizes(result, sizes)
 
   var choices = List<Arc>()
   proof starts_choosing(graph, known, @trail.arcs)
@@ -150,6 +157,7 @@ fn Search.choose_the_rest(
     targets = row.list()
     for at, to in targets {
       invariant @matches(graph) and has_chosen(graph, known, choices, @trail.arcs)
+      invariant follow_sizes(choices, sizes)
       invariant directs_up_to(
         graph,
         @trail.arcs,
@@ -251,19 +259,41 @@ fn Search.add_implied_by(edit self, graph: Graph, cause: Size) {
 // The claims are written in these terms.
 
 // The order keeps the known directions, it's the first that does, and its arcs are marked rightly.
-pub spec fn is_answer(graph: Graph, known: [Arc], order: Order, certainty: Certainty) -> Bool {
+pub spec fn is_answer(
+  graph: Graph,
+  known: [Arc],
+  sizes: [Int]?,
+  order: Order,
+  certainty: Certainty,
+) -> Bool {
   order.orients(graph)
-    and order.is_first_keeping(graph, known)
+    and order.is_first_keeping(graph, known, sizes)
+    and order.follows_sizes_if_possible(graph, known, sizes)
     and certainty.has_settled_arcs(graph, known)
     and order.has_free_choices(graph, known, certainty.free_choices)
+    and follow_sizes(certainty.free_choices, sizes)
 }
 
-pub spec fn Order.is_first_keeping(self, graph: Graph, known: [Arc]) -> Bool {
+pub spec fn Order.is_first_keeping(self, graph: Graph, known: [Arc], sizes: [Int]?) -> Bool {
   (every arc in known { @points(arc.from, arc.to) }) and every arcs: List<Arc> {
     if fits(graph, known, arcs) {
-      is_preferred((a, b) => @points(a, b), (from, to) => arcs.has(Arc { from, to }))
+      is_preferred_by(sizes, (a, b) => @points(a, b), (from, to) => arcs.has(Arc { from, to }))
     }
   }
+}
+
+// If all the guesses of some order follow the sizes, so do all of this one's.
+pub spec fn Order.follows_sizes_if_possible(
+  self,
+  graph: Graph,
+  known: [Arc],
+  sizes: [Int]?,
+) -> Bool {
+  if can_guess_by(graph, known, sizes) { guesses_by(graph, known, sizes, (a, b) => @points(a, b)) }
+}
+
+pub spec fn follow_sizes(arcs: [Arc], sizes: [Int]?) -> Bool {
+  every arc in arcs { is_smaller(sizes, arc.from, arc.to) }
 }
 
 pub spec fn Certainty.settles(self, a: Int, b: Int) -> Bool { @settled.points(a, b) }

@@ -67,7 +67,7 @@ spec fn is_free(graph: Graph, known: [Arc], taken: [Arc], arc: Arc) -> Bool {
 }
 
 spec fn is_next_edge(graph: Graph, taken: [Arc], choice: Arc) -> Bool {
-  choice.from < choice.to and every a: Int, b: Int {
+  every a: Int, b: Int {
     if graph.joins(a, b) and is_earlier_edge(a, b, choice.from, choice.to) {
       has_arc(taken, a, b) or has_arc(taken, b, a)
     }
@@ -186,13 +186,21 @@ proof fn keeps_choosing(
   }
 }
 
-// The first edge where another order differs is a free choice, and those point from lower to
-// higher.
-proof fn explains_order(graph: Graph, known: [Arc], choices: [Arc], taken: [Arc], order: Order) {
-  require has_chosen(graph, known, choices, taken), fits(graph, known, taken)
+// The first edge where another order differs is a free choice, and those follow the sizes.
+proof fn explains_order(
+  graph: Graph,
+  known: [Arc],
+  sizes: [Int]?,
+  choices: [Arc],
+  taken: [Arc],
+  order: Order,
+) {
+  require has_chosen(graph, known, choices, taken),
+    fits(graph, known, taken),
+    follow_sizes(choices, sizes)
   require every a: Int, b: Int { order.points(a, b) == has_arc(taken, a, b) }
 
-  claim order.orients(graph) and order.is_first_keeping(graph, known)
+  claim order.orients(graph) and order.is_first_keeping(graph, known, sizes)
   claim order.has_free_choices(graph, known, choices)
 
   prove every arc: Arc {
@@ -218,10 +226,38 @@ proof fn explains_order(graph: Graph, known: [Arc], choices: [Arc], taken: [Arc]
           a,
           b,
         ) {
-      a < b
+      is_smaller(sizes, a, b)
     }
   } by {
     prove turns_at(graph, known, taken, Arc { from: a, to: b }, arcs)
     prove choices.has(Arc { from: a, to: b })
+  }
+}
+
+// An order whose guesses all follow the sizes makes the same free choices, so it's the same order.
+proof fn follows_sizes_if_any_order_does(
+  graph: Graph,
+  known: [Arc],
+  sizes: [Int]?,
+  choices: [Arc],
+  taken: List<Arc>,
+  order: Order,
+) {
+  require has_chosen(graph, known, choices, taken),
+    fits(graph, known, taken),
+    follow_sizes(choices, sizes)
+  require every a: Int, b: Int { order.points(a, b) == has_arc(taken, a, b) }
+
+  claim order.follows_sizes_if_possible(graph, known, sizes)
+
+  prove every arcs: List<Arc> {
+    if fits(graph, known, arcs) and guesses_by(graph, known, sizes, (a, b) => has_arc(arcs, a, b)) {
+      keeps(arcs, taken)
+    }
+  } by {
+    prove every choice in choices { arcs.has(choice) } by {
+      prove has_arc(taken, choice.from, choice.to)
+      prove can_point(graph, known, choice.from, choice.to)
+    }
   }
 }

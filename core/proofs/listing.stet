@@ -2,9 +2,9 @@
 
 part of orientation
 
-pub spec fn is_right(graph: Graph, known: [Arc], answer: GuidedOrientation) -> Bool {
+pub spec fn is_right(graph: Graph, known: [Arc], sizes: [Int]?, answer: GuidedOrientation) -> Bool {
   match answer {
-    :transitive(order, certainty) => is_answer(graph, known, order, certainty)
+    :transitive(order, certainty) => is_answer(graph, known, sizes, order, certainty)
     :contradiction(chain) => contradicts(graph, chain)
     :clash(chains) => clashes(graph, known, chains)
   }
@@ -14,11 +14,12 @@ pub proof fn holds_for_any_listing(
   graph: Graph,
   known: [Arc],
   sorted: [Arc],
+  sizes: [Int]?,
   answer: GuidedOrientation,
 ) {
-  require have_same_arcs(sorted, known), is_right(graph, sorted, answer)
+  require have_same_arcs(sorted, known), is_right(graph, sorted, sizes, answer)
 
-  claim is_right(graph, known, answer)
+  claim is_right(graph, known, sizes, answer)
   claim if can_be_kept(graph, known) { answer is :transitive(_, _) }
 
   prove every arcs: List<Arc> { fits(graph, known, arcs) == fits(graph, sorted, arcs) }
