@@ -56,7 +56,6 @@ pub fn orient_with(graph: Graph, known: [Arc], sizes: [Int]?) -> GuidedOrientati
   settled = search.order_so_far(graph)
   free_choices = search.choose_the_rest(graph, sizes, proof_only(known))
   spec all = search.trail.arcs
-  prove every a: Int, b: Int { row_has(search.unused_into, a, b) == has_arc(all, a, b) }
   order = Order { later: take search.unused_into }
   proof explains_order(graph, known, sizes, free_choices, all, order)
   proof follows_sizes_if_any_order_does(graph, known, sizes, free_choices, all, order)
@@ -157,7 +156,6 @@ fn Search.choose_the_rest(
     targets = row.list()
     for at, to in targets {
       invariant @matches(graph) and has_chosen(graph, known, choices, @trail.arcs)
-      invariant follow_sizes(choices, sizes)
       invariant directs_up_to(
         graph,
         @trail.arcs,

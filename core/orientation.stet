@@ -87,10 +87,6 @@ pub fn orient(graph: Graph) -> Orientation {
   proof trails.is_settled_at_end(search.trail, graph)
   proof trails.is_transitive(search.trail, graph)
   proof trails.is_first(search.trail, graph)
-  prove every a: Int, b: Int {
-    row_has(search.unused_into, a, b) == search.trail.points(a, b)
-  }
-
   prove fits(graph, [], search.trail.arcs)
 
   // The edges that don't point into a node now all point out of it.
@@ -147,6 +143,8 @@ fn Search.choose(edit self, graph: Graph, choice: Arc) -> List<Arc>? {
   while at < @trail.arcs.size {
     decreases graph.node_count() * graph.node_count() - at
     invariant @matches(graph) and @trail.is_justified(graph)
+
+    // All that's been added comes from this one choice.
     invariant @trail.follows_choice(before, choice)
     invariant at >= start and @trail.has_followed(graph, at)
 
@@ -155,7 +153,6 @@ fn Search.choose(edit self, graph: Graph, choice: Arc) -> List<Arc>? {
     if @has_taken(opposite) {
       end = @trail.arcs.find(opposite) else panic("each arc that was taken is on the trail")
       proof trails.is_new_edge(@trail, before, graph, choice, at)
-      prove end >= start
       return @trail.chain_between(at, end, proof_only(graph), proof_only(start))
     }
 

@@ -165,9 +165,7 @@ proof fn keeps_choosing(
   stays_needed(graph, known, more, taken, choice, after)
   prove every earlier in choices { is_earlier(earlier, choice) }
 
-  prove every each in more { is_next_edge(graph, after, each) } by {
-    prove is_next_edge(graph, taken, each)
-  }
+  prove every each in more { is_next_edge(graph, after, each) }
 
   prove every arc in after { more.has(arc) == is_free(graph, known, after, arc) } by {
     if arc == choice {

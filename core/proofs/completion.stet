@@ -133,6 +133,7 @@ pub proof fn two_steps_are_implied(
   claim is_implied(graph, taken, choice, direct)
 
   if taken.has(first) != taken.has(second) {
+    // The taken arc only widens the span of the new one.
     spec new = if taken.has(first) { second } else { first }
     prove every middle: Arc {
       if spans(taken, new, middle) and leads_to(graph, choice, middle) {
@@ -149,6 +150,8 @@ pub proof fn two_steps_are_implied(
       }
     } by {
       class_has_shortcut(graph, taken, choice, one, other)
+
+      // The direct arc spans that shortcut.
       follows_by(graph, taken, choice, direct, Arc { from: one.from, to: other.to })
     }
   }

@@ -27,7 +27,7 @@ proof fn shares_block(one: NodeSet, other: NodeSet, block: Block) {
     // Each bit of the two blocks stands for the same node.
     prove every k in 0..block_size { has_bit(block.bits, k) == has_bit(twin.bits, k) } by {
       holds_by_block(one, block, k)
-      holds_by_block(other, twin, k)
+      holds_by_block(other, twin, k)  // The same goes for its twin.
     }
 
     same_bits(block.bits, twin.bits)
