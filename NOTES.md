@@ -22,7 +22,5 @@
 ## Other rules
 - A pair that's given twice, either way round, is one edge.
 - A known direction that isn't an edge is refused before any other answer. If it names an unknown node twice, it's refused for the unknown node, as a pair is.
-- With sizes, each guess points from the smaller size to the larger, and between equal sizes from the lower node to the higher, whenever that gives an order. Otherwise only the free choices are sure to. Sizes don't direct the missing edges.
-- Sizes are refused unless there's exactly one for each node, and I'm told both counts. Only a bad known direction comes before that refusal.
-- Every arc of a clash is an edge, even in a chain of one arc. The check of a clash looks only at its chains.
+- Every arc of a clash is an edge, even in a chain of one arc.
 - About 10,000 nodes is enough for two lists, and the package sets no limit.

@@ -1,5 +1,5 @@
 # hiddenorder
-Sometimes data says which pairs are comparable, such as one thing containing another, but not which way. This Stet package directs those pairs so that two steps always imply a direct edge, or shows why that can't be done. It also finds two lists whose agreements reproduce that order, whenever such lists exist. They serve as coordinates. If you know some of the directions, it keeps them, and says which of the rest are guesses.
+Sometimes data says which pairs are comparable, such as one thing containing another, but not which way. This Stet package directs those pairs so that two steps always imply a direct edge, or shows why that can't be done. It also finds two lists whose agreements reproduce that order, whenever such lists exist. They serve as coordinates. If you know some of the directions, it keeps them, and says which of the rest are guesses. If you have a size for each thing, it guesses from the smaller to the larger.
 
 Add it with `stet add DIR local/hiddenorder`, where DIR is this folder.
 
@@ -28,12 +28,13 @@ demo/main.stet recovers the sizes of nested boxes, and puts a contradiction into
 | `orient(graph)` | Returns `:transitive(order)` or `:contradiction(chain)`. Use it if you don't need the lists, since it skips the missing edges. |
 | `find_orderings(graph)` | Returns one of the three cases above. |
 | `orient_with(graph, known)`, `find_orderings_with(graph, known)` | Do the same, and keep a list of known directions. See "Known directions". |
+| `orient_by_size(graph, known, sizes)`, `find_orderings_by_size(graph, known, sizes)` | Also take a size for each node, to guess by. See "Guessing by size". |
 | `certainty.is_settled(arc)`, `certainty.settled_arcs()` | Ask whether one arc is settled, or list those that are. |
 | `certainty.free_choices` | Lists the arcs where the order could have gone the other way. |
 | `order.arcs()`, `order.precedes(a, b)` | List the directed edges, or ask about one. |
 | `lists.coordinates()` | Gives each node its positions in the two lists, as an `x` and a `y`. |
 | `graph.is_contradiction(chain)`, `graph.forces(arc, next)` | Check a whole chain, or one step. |
-| `graph.is_clash(known, chains)` | Checks a clash. |
+| `graph.is_clash(known, chains)` | Checks a clash, by its chains alone. |
 | `graph.has_edge(a, b)`, `graph.complement()` | Ask about an edge, or get the graph of the missing edges. |
 
 ## Which answer you get
@@ -94,6 +95,22 @@ A clash is two or more chains. Each starts at one of your directions, and each a
 
     [[0->1, 2->1, 2->3], [3->2]]
 
+## Guessing by size
+`orient_by_size` and `find_orderings_by_size` take your known directions, and then one whole number for each node, by node number. Sizes may repeat, and may be zero or negative. The calls return the same cases as `orient_with` and `find_orderings_with`, but a guess points from the smaller size to the larger. Between equal sizes it points from the lower node to the higher.
+
+```stet
+folders = Graph.new(5, [(0, 1), (0, 2), (0, 3), (0, 4), (1, 3), (1, 4)])
+if hiddenorder.orient_by_size(folders, [], [90, 50, 30, 20, 10]) is :transitive(order, certainty) {
+  Console.print("{order.arcs()}")  // [1->0, 2->0, 3->0, 3->1, 4->0, 4->1]
+  Console.print("{certainty.settled_arcs()} {certainty.free_choices}")  // [] [1->0, 3->1]
+}
+```
+
+- **A guess can go against the sizes,** since two steps must still imply a direct edge. That only happens if no order that keeps your directions has all its guesses follow them. For the path 0–1, 1–2 with sizes 1, 2, 3, the arcs 0->1 and 1->2 would need an edge 0–2, so you get [0->1, 2->1]. A free choice always follows the sizes.
+- **The order.** Of those that keep your directions, it's the one that follows the sizes at the first edge where they differ. To work it out, take the steps in "Known directions", and point the edge in step 2 by its sizes. The missing edges are still directed by node number.
+- **A size is only a hint.** You get the same settled arcs, contradiction or clash as without sizes. An arc that they direct is still a guess, and free choices mean the same, for the order that you get. So good sizes make the guesses right, but the loop in "Looking up the guesses" takes as many look-ups as before.
+- **A refusal.** If there aren't exactly as many sizes as nodes, the call fails with a `BadSizes`, which has the `size_count` and the `node_count`. Only a `BadDirection` comes before that.
+
 ## Reading a contradiction
 In a chain, each arc forces the next, and the last is the reverse of the first. A ring of five gives:
 
@@ -104,17 +121,19 @@ Reversing every arc rules out the other choice too. The chain in `:order_only` i
 ## Size
 `Graph.new` and `orient` take memory in proportion to the nodes and pairs, and time roughly in proportion to the nodes, pairs and triangles. `find_orderings` directs every pair of nodes, however few edges there are, so twice the nodes take four times the memory and about eight times as long. It's meant for up to about 10,000 nodes. 20,000 take 5 GB and several minutes, and running out of memory is a panic, not a failure that you can catch.
 
-`orient_with` and `find_orderings_with` grow in the same ways, counting known directions as pairs. They take up to about twice as long, since they first check that the graph has an order. These are from test/large.stet, on one core:
+`orient_with` and `find_orderings_with` grow in the same ways, counting known directions as pairs. They take up to about twice as long, since they first check that the graph has an order. The calls with sizes cost about the same as those two. These are from test/large.stet, on one core:
 
 | Call | Graph | Time |
 |-|-|-|
 | `orient` | 1,000,000 nested folders, with 5.9 million pairs | 6 s |
 | `orient` | 1,000,000 nodes, each paired with one of 64 others | 0.3 s |
 | `orient_with` | 1,000,000 nested folders, knowing half of the directions | 11 s |
+| `orient_by_size` | 1,000,000 nested folders, with random sizes | 14 s |
 | `find_orderings` | 1,000 nodes | 0.04 s |
 | `find_orderings` | 5,000 nodes | 3 to 5 s |
 | `find_orderings` | 10,000 nodes | 20 to 60 s, and up to 2.3 GB |
 | `find_orderings_with` | 10,000 nodes, knowing half of the directions | 20 to 55 s, and up to 3.4 GB |
+| `find_orderings_by_size` | 10,000 nodes, with random sizes | 30 to 60 s, and up to 3.4 GB |
 
 ## What's proved
 These hold for every graph. No answer has to be checked as it runs.
@@ -137,16 +156,23 @@ They hold for `orient_with` and `find_orderings_with` too, where an order only f
 - The chain in `:order_only` is the one that `orient` gives for the complement, as it is without known directions.
 - Apart from a refusal, no part of an answer, even a clash, depends on the sequence of your directions, or on repeats.
 
+All of that holds for `orient_by_size` and `find_orderings_by_size`, except for which order you get, and that they can refuse the sizes. For every list of sizes:
+- If your directions are all edges, a call is refused exactly when there aren't as many sizes as nodes. A `BadSizes` has both counts.
+- If another order fits too, yours goes from the smaller size to the larger at the first edge where they differ, or from lower to higher if the sizes are equal. So does each free choice.
+- If some order fits whose guesses all point that way, then all of yours do.
+- The settled arcs are the same as without sizes. So is a contradiction or a clash, arc for arc.
+
 The proofs say nothing about time or memory, or about which of several valid chains or clashes you get.
 
 A program of yours that says `must not panic` or `must terminate` can't be released with this package, because Stet doesn't use a package's claims for those lines. Write `claim never panics` and `claim terminates` on your function that calls it, and Stet proves those. `must only panic explicitly` works too.
 
 ## What's only tested
-- That the four steps in "Which answer you get" arrive at the order and the lists that are proved. A model follows them for every graph of up to six nodes, and for random ones of up to 140. With known directions, it follows them just for the random ones.
+- That the four steps in "Which answer you get" arrive at the order and the lists that are proved. A model follows them for every graph of up to six nodes, and for random ones of up to 140. With known directions or sizes, it follows them just for the random ones.
 - That a clash has at most one more arc than the graph has edges.
 - That looking up free choices ends on the true order, which is tried on 200 trees of 50 folders. Also that adding them all to what you know gives the same order, with everything settled.
-- The answers that this page shows, and how a `BadPair`, a `BadDirection` and an `Arc` print.
-- How time and memory grow. test/growth.stet counts the work and the heap bytes at two sizes, on eleven shapes of graph for `Graph.new`, `orient` and `orient_with`, and on three for `find_orderings` and `find_orderings_with`. It fails if either grows over 30% more than "Size" allows. Another shape could do worse, and the times in the table are only measured.
+- That true sizes give the true order of a tree of 3,000 folders, and that sizes don't change which edge is the first to look up.
+- The answers that this page shows, and how a `BadPair`, a `BadDirection`, a `BadSizes` and an `Arc` print.
+- How time and memory grow. test/growth.stet counts the work and the heap bytes at two sizes, on eleven shapes of graph for `Graph.new`, `orient`, `orient_with` and `orient_by_size`, and on three for the calls that find two lists. The sizes that it gives the nodes are random. It fails if either grows over 30% more than "Size" allows. Another shape could do worse, and the times in the table are only measured.
 - That the numbering makes little difference to the time for a graph with many triangles. The same script moves groups of 64 nodes about in three such graphs, and allows 30% more work.
 
-The tests also check the answers against a plain model of the rules, for every graph of up to six nodes and for random ones of up to 140. With known directions, they compare them with trying every order, for every graph of up to four nodes with every set of directions, and for random ones of up to seven.
+The tests also check the answers against a plain model of the rules, for every graph of up to six nodes and for random ones of up to 140. With known directions, they compare them with trying every order, for every graph of up to four nodes with every set of directions, and for random ones of up to seven. They do the same with sizes, for every way that those of up to four nodes can compare, and for random sizes and directions on up to seven.

@@ -1,7 +1,7 @@
 // The answers that README.md shows. Each is looked up in that file, so neither it nor the code can
 // change alone.
 
-import hiddenorder { Arc, Graph, find_orderings, orient, orient_with }
+import hiddenorder { Arc, Graph, find_orderings, orient, orient_by_size, orient_with }
 import ./arcs { as_arcs }
 import ./model
 
@@ -52,4 +52,24 @@ test "a path gives the clash that is shown" {
   path = Graph(4, [(0, 1), (1, 2), (2, 3)])
   :clash(chains) = orient_with(path, as_arcs([(0, 1), (3, 2)])) else panic("they clash")
   expect readme_shows("\n    {chains}\n")
+}
+
+test "the example of sizes prints what its comments say" {
+  expect readme_shows("folders = Graph.new(5, [(0, 1), (0, 2), (0, 3), (0, 4), (1, 3), (1, 4)])\n")
+  expect readme_shows("orient_by_size(folders, [], [90, 50, 30, 20, 10])")
+  folders = Graph.new(5, [(0, 1), (0, 2), (0, 3), (0, 4), (1, 3), (1, 4)])
+  :transitive(order, certainty) =
+    orient_by_size(folders, [], [90, 50, 30, 20, 10]) else panic("it fits")
+
+  expect readme_shows(`Console.print("{order.arcs()}")` + "  // {order.arcs()}\n")
+  expect readme_shows(
+    `Console.print("{certainty.settled_arcs()} {certainty.free_choices}")`
+      + "  // {certainty.settled_arcs()} {certainty.free_choices}\n"
+  )
+}
+
+test "a path with rising sizes gives the order that is shown" {
+  :transitive(order, _) =
+    orient_by_size(Graph(3, [(0, 1), (1, 2)]), [], [1, 2, 3]) else panic("it fits")
+  expect readme_shows("would need an edge 0–2, so you get {order.arcs()}.")
 }

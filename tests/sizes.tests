@@ -1,12 +1,19 @@
 // Sizes direct the guesses, as far as an order allows, and change nothing else.
 
-import hiddenorder { Arc, BadSizes, Graph, find_orderings_by_size, orient_by_size, orient_with }
+import hiddenorder {
+  Arc, BadSizes, Certainty, Graph, find_orderings_by_size, orient_by_size, orient_with,
+}
 import random
 import ./arcs { as_arcs, as_pairs }
 import ./findings { check_finding }
 import ./model { Pairs, random_directions }
 
 type Outcome = all_by_size | some_against_size | contradiction | clash
+
+// The edge of the first free choice, whichever way that points.
+fn first_look_up(certainty: Certainty) -> (Int, Int)? {
+  certainty.free_choices.first().map(arc => (min(arc.from, arc.to), max(arc.from, arc.to)))
+}
 
 // Checks the answer against the one without sizes, and against trying every order. Returns which
 // kind it was.
@@ -21,6 +28,7 @@ fn outcome(size: Size, pairs: Pairs, known: Pairs, sizes: [Int]) -> Outcome {
   }
 
   expect plain is :transitive(_, marks) and marks.settled_arcs() == certainty.settled_arcs()
+  expect plain is :transitive(_, marks) and first_look_up(marks) == first_look_up(certainty)
   orders = model.orders_keeping(size, pairs, known, sizes)
   expect as_pairs(order.arcs()) == orders[0].sorted()
   expect as_pairs(certainty.free_choices) == model.free_choices(orders)
