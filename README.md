@@ -107,8 +107,9 @@ if hiddenorder.orient_by_size(folders, [], [90, 50, 30, 20, 10]) is :transitive(
 ```
 
 - **A guess can go against the sizes,** since two steps must still imply a direct edge. That only happens if no order that keeps your directions has all its guesses follow them. For the path 0–1, 1–2 with sizes 1, 2, 3, the arcs 0->1 and 1->2 would need an edge 0–2, so you get [0->1, 2->1]. A free choice always follows the sizes.
+- **A tie can do that too, even if the sizes are true.** If folder 0 holds a 10-byte file 1 and an empty file 2, the sizes are 10, 10, 0. The tie gives 0->1, which forces 0->2. To avoid that, number each thing before those that hold it, or make every holder's size larger than any inside it.
 - **The order.** Of those that keep your directions, it's the one that follows the sizes at the first edge where they differ. To work it out, take the steps in "Known directions", and point the edge in step 2 by its sizes. The missing edges are still directed by node number.
-- **A size is only a hint.** You get the same settled arcs, contradiction or clash as without sizes. An arc that they direct is still a guess, and free choices mean the same, for the order that you get. So good sizes make the guesses right, but the loop in "Looking up the guesses" takes as many look-ups as before.
+- **A size is only a hint.** You get the same settled arcs, contradiction or clash as without sizes. An arc that they direct is still a guess, and free choices mean the same, for the order that you get. So sizes can make the guesses right, but the loop in "Looking up the guesses" takes as many look-ups as before.
 - **A refusal.** If there aren't exactly as many sizes as nodes, the call fails with a `BadSizes`, which has the `size_count` and the `node_count`. Only a `BadDirection` comes before that.
 
 ## Reading a contradiction
@@ -136,43 +137,45 @@ Reversing every arc rules out the other choice too. The chain in `:order_only` i
 | `find_orderings_by_size` | 10,000 nodes, with random sizes | 30 to 60 s, and up to 3.4 GB |
 
 ## What's proved
-These hold for every graph. No answer has to be checked as it runs.
+These hold for `orient` and `find_orderings`, on every graph. They're proved in advance, and not checked on each call.
 - A graph has exactly the pairs that it was given, and only a bad pair is refused. A `BadPair` names the first bad pair, and a node that's at fault in it.
 - In an order, every edge has exactly one direction, no edge is invented, and two steps imply a direct edge. `arcs()` lists each edge once.
 - Each step of a chain is forced in the graph (for `:order_only`, in its complement), and the chain ends on the reverse of its first arc. `is_contradiction` accepts exactly such chains.
 - If any order fits, you get one.
 - Each of the two lists has every node once, and one node precedes another in both exactly when an edge points that way. The same goes for their coordinates.
-- If an order fits, you get two lists whenever any two such lists exist, or the missing edges can be oriented.
+- `find_orderings` gives two lists whenever any two such lists exist. They do exist if the edges and the missing edges can both be oriented.
 - If another order fits too, yours points from lower to higher at the first edge where they differ. The same holds for the way that `first` directs the missing edges. That leaves just one order and one pair of lists.
 - No part of an answer, even a chain, depends on the sequence of the pairs, on which way round they are, or on repeats. It does depend on how the nodes are numbered.
 - Every call ends, and none panics, given enough memory.
 
-They hold for `orient_with` and `find_orderings_with` too, where an order only fits if it keeps your directions. So do these, for every list of known directions:
+Those rules hold for `orient_with` and `find_orderings_with` too, where an order only fits if it keeps your directions. So do these, for every list of known directions:
 - A call is refused exactly when a direction isn't an edge. A `BadDirection` names the first such direction, and what's wrong with it.
 - If any order keeps all your directions, you get one that does. If the graph has no order, you get the contradiction that `orient` gives. Otherwise you get a valid clash.
 - `is_clash` accepts exactly the valid clashes, and no order keeps directions that have one.
 - An arc is called settled exactly when it's an edge and no order that keeps your directions reverses it. `settled_arcs()` lists each once, sorted.
 - An arc of the order is a free choice exactly when another order keeps your directions, agrees on all earlier edges, and reverses it. They're listed once each, in the sequence of their edges.
-- The chain in `:order_only` is the one that `orient` gives for the complement, as it is without known directions.
+- The chain in `:order_only` is the one that `orient` gives for the complement.
 - Apart from a refusal, no part of an answer, even a clash, depends on the sequence of your directions, or on repeats.
 
-All of that holds for `orient_by_size` and `find_orderings_by_size`, except for which order you get, and that they can refuse the sizes. For every list of sizes:
+`orient_by_size` and `find_orderings_by_size` keep all the rules above, with two differences: they can also refuse the sizes, and the sizes decide which order you get. For every list of sizes:
 - If your directions are all edges, a call is refused exactly when there aren't as many sizes as nodes. A `BadSizes` has both counts.
 - If another order fits too, yours goes from the smaller size to the larger at the first edge where they differ, or from lower to higher if the sizes are equal. So does each free choice.
-- If some order fits whose guesses all point that way, then all of yours do.
+- If some order fits whose guesses all point that way, ties included, then all of yours do. Otherwise a guess that isn't a free choice may go from larger to smaller, even if another order has none that does.
 - The settled arcs are the same as without sizes. So is a contradiction or a clash, arc for arc.
 
 The proofs say nothing about time or memory, or about which of several valid chains or clashes you get.
 
 A program of yours that says `must not panic` or `must terminate` can't be released with this package, because Stet doesn't use a package's claims for those lines. Write `claim never panics` and `claim terminates` on your function that calls it, and Stet proves those. `must only panic explicitly` works too.
 
+For now, `stet release` fails for any program that calls `orient_with`, `find_orderings_with` or the two calls with sizes, since it can't repeat their proofs there. `stet run` and `stet build` work. See bug 1 in REVIEWS.md.
+
 ## What's only tested
 - That the four steps in "Which answer you get" arrive at the order and the lists that are proved. A model follows them for every graph of up to six nodes, and for random ones of up to 140. With known directions or sizes, it follows them just for the random ones.
 - That a clash has at most one more arc than the graph has edges.
 - That looking up free choices ends on the true order, which is tried on 200 trees of 50 folders. Also that adding them all to what you know gives the same order, with everything settled.
-- That true sizes give the true order of a tree of 3,000 folders, and that sizes don't change which edge is the first to look up.
+- That true sizes give the true order of a tree of 3,000 folders, where each is larger than any inside it. Also that sizes don't change which edge is the first to look up.
 - The answers that this page shows, and how a `BadPair`, a `BadDirection`, a `BadSizes` and an `Arc` print.
 - How time and memory grow. test/growth.stet counts the work and the heap bytes at two sizes, on eleven shapes of graph for `Graph.new`, `orient`, `orient_with` and `orient_by_size`, and on three for the calls that find two lists. The sizes that it gives the nodes are random. It fails if either grows over 30% more than "Size" allows. Another shape could do worse, and the times in the table are only measured.
-- That the numbering makes little difference to the time for a graph with many triangles. The same script moves groups of 64 nodes about in three such graphs, and allows 30% more work.
+- That the numbering makes little difference to the time for a graph with many triangles. The same script tries just one kind of renumbering: it moves whole groups of 64 nodes about in three such graphs, and allows 30% more work. Scattering those nodes singly among many others can take 100 times as long. See bug 2 in REVIEWS.md.
 
 The tests also check the answers against a plain model of the rules, for every graph of up to six nodes and for random ones of up to 140. With known directions, they compare them with trying every order, for every graph of up to four nodes with every set of directions, and for random ones of up to seven. They do the same with sizes, for every way that those of up to four nodes can compare, and for random sizes and directions on up to seven.
