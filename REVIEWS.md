@@ -7,7 +7,7 @@ Two bugs, and no wrong order, list, chain or clash.
 All of it went through programs that add the package as the README says.
 - 20,000 random graphs of up to eight nodes, with repeated pairs, known directions, and tied and extreme sizes. `find_orderings_by_size` agreed each time with a separate model that tries every order.
 - Each kind of refusal, with the largest and smallest Ints, and graphs of no nodes and of one.
-- Times for 15 shapes of graph, numbered in sequence and at random, with up to a million nodes or 4.5 million pairs. Two lists for 10,000 nodes, on four graphs.
+- Times for 13 shapes of graph, numbered in sequence and at random, with up to a million nodes or 4.5 million pairs. Two lists for 10,000 nodes, on four graphs.
 - Folder trees with their true sizes, and the README's loop of look-ups.
 - Running the README's examples, and releasing programs that make each of the six calls.
 
