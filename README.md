@@ -143,7 +143,7 @@ These hold for `orient` and `find_orderings`, on every graph. They're proved in 
 - Each step of a chain is forced in the graph (for `:order_only`, in its complement), and the chain ends on the reverse of its first arc. `is_contradiction` accepts exactly such chains.
 - If any order fits, you get one.
 - Each of the two lists has every node once, and one node precedes another in both exactly when an edge points that way. The same goes for their coordinates.
-- `find_orderings` gives two lists whenever any two such lists exist. They do exist if the edges and the missing edges can both be oriented.
+- If an order fits, `find_orderings` gives two lists whenever any two such lists exist. They do exist if the edges and the missing edges can both be oriented.
 - If another order fits too, yours points from lower to higher at the first edge where they differ. The same holds for the way that `first` directs the missing edges. That leaves just one order and one pair of lists.
 - No part of an answer, even a chain, depends on the sequence of the pairs, on which way round they are, or on repeats. It does depend on how the nodes are numbered.
 - Every call ends, and none panics, given enough memory.
