@@ -93,3 +93,49 @@ test "too few sizes are refused before a contradiction, and a bad direction befo
 test "a graph of no nodes takes no sizes" {
   expect printed([], [], []) == Printed { order: "[]", settled: "[]", free: "[]", lists: "[] []" }
 }
+
+test "an empty file that ties the other with its folder doesn't turn the folder upside down" {
+  expect printed([(0, 1), (0, 2)], [], [10, 10, 0]) == Printed {
+    order: "[1->0, 2->0]",
+    settled: "[]",
+    free: "[1->0]",
+    lists: "[1, 2, 0] [2, 1, 0]",
+  }
+}
+
+const three_files: Pairs = [(0, 1), (0, 2), (0, 3)]
+
+test "a stale size gives way to a larger difference, so a free choice goes against its sizes" {
+  answer = printed(three_files, [], [50, 60, 10, 10])
+  expect answer.order == "[1->0, 2->0, 3->0]" and answer.settled == "[]" and answer.free == "[1->0]"
+}
+
+test "a known direction outweighs the largest difference" {
+  answer = printed(three_files, [(0, 1)], [50, 60, 10, 10])
+  expect answer.order == "[0->1, 0->2, 0->3]" and answer.settled == answer.order
+  expect answer.free == "[]"
+}
+
+test "a size that's far off has the largest difference, and decides" {
+  answer = printed(three_files, [], [50, 200, 10, 10])
+  expect answer.order == "[0->1, 0->2, 0->3]" and answer.free == "[0->1]"
+}
+
+test "between equal differences the earlier edge decides" {
+  expect printed([(0, 1), (1, 2)], [], [1, 2, 3]).order == "[0->1, 2->1]"
+}
+
+test "a later edge decides if its difference is larger, even by one between the most extreme sizes" {
+  sizes = each([1, 2, 9], [Int.min_value(), -1, Int.max_value()])
+  answer = printed([(0, 1), (1, 2)], [], sizes)
+  expect answer.order == "[1->0, 1->2]" and answer.free == "[1->0]"
+}
+
+test "free choices go by node number, and not by difference" {
+  expect printed(model.ring(3), [(2, 0)], [10, 11, 30]) == Printed {
+    order: "[1->0, 1->2, 2->0]",
+    settled: "[2->0]",
+    free: "[1->0, 1->2]",
+    lists: "[1, 2, 0] [1, 2, 0]",
+  }
+}

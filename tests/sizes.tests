@@ -131,26 +131,41 @@ test "equal sizes give the same answer as no sizes" (
   expect orient_by_size(graph, known, List.filled(size, same)) == orient_with(graph, known)
 }
 
-test "true sizes find the true order of 3,000 folders, and each arc is still a guess" {
-  var rng = random.new(1), holders: List<List<Int>> = [[]]
-  for folder in 1..3_000 {
+// Pairs each folder of a random tree with all that hold it, which are numbered before it.
+fn folder_tree(count: Size, edit rng: random.Rng) -> Pairs {
+  var holders: List<List<Int>> = [[]], pairs: Pairs = []
+  for folder in 1..count {
     parent = rng.below(folder)
     holders.push(holders[parent] + [parent])
+    for outer in holders[folder] { pairs.push((folder, outer)) }
   }
 
-  // Each folder has a byte of its own, along with those of the folders inside it.
-  numbers = model.shuffled_nodes(holders.size, edit rng)
-  var truth: Pairs = [], bytes = List.filled(holders.size, 1)
-  for inner, outers in holders {
-    for outer in outers {
-      truth.push((numbers[inner], numbers[outer]))
-      bytes[numbers[outer]] += 1
-    }
-  }
+  pairs
+}
 
-  :transitive(order, certainty) =
-    orient_by_size(Graph(holders.size, truth), [], bytes) else panic("real folders have an order")
+// Each folder has a byte of its own, along with those of the folders inside it.
+fn true_bytes(count: Size, tree: Pairs) -> List<Int> {
+  var bytes = List.filled(count, 1)
+  for (_, outer) in tree { bytes[outer] += 1 }
+  bytes
+}
+
+test "true sizes find the true order of 3,000 folders, and each arc is still a guess" {
+  var rng = random.new(1)
+  truth = model.renumbered(3_000, folder_tree(3_000, edit rng), edit rng)
+  :transitive(order, certainty) = orient_by_size(Graph(3_000, truth), [], true_bytes(3_000, truth))
+    else panic("real folders have an order")
   expect as_pairs(order.arcs()) == truth.sorted() and certainty.settled_arcs().is_empty()
+}
+
+test "one stale size leaves a tree of 3,000 folders the right way up" {
+  var rng = random.new(1)
+  truth = folder_tree(3_000, edit rng)
+  var bytes = true_bytes(3_000, truth)
+  bytes[1] = bytes[0] + 1
+  :transitive(order, _) =
+    orient_by_size(Graph(3_000, truth), [], bytes) else panic("real folders have an order")
+  expect order.arcs().count(arc => bytes[arc.from] > bytes[arc.to]) == 1
 }
 
 test "too few or too many sizes are refused, after a bad direction and before a clash" {
