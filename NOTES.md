@@ -18,6 +18,7 @@
 12. An edge is a free choice exactly when it could still point either way, given my known directions and the order's directions on all earlier edges.
 13. Sizes never change which arcs are settled.
 14. Where my pairs and known directions give a contradiction or a clash, I get the very same one with any sizes that aren't refused.
+15. If some order keeps my known directions and has no guess from a larger size to a smaller, the order that I get has none either.
 
 ## Other rules
 - A pair that's given twice, either way round, is one edge.

@@ -267,6 +267,7 @@ pub spec fn is_answer(
   order.orients(graph)
     and order.is_first_keeping(graph, known, sizes)
     and order.follows_sizes_if_possible(graph, known, sizes)
+    and order.only_guesses_down_if_all_do(graph, known, sizes)
     and certainty.has_settled_arcs(graph, known)
     and order.has_free_choices(graph, known, certainty.free_choices)
     and follow_sizes(certainty.free_choices, sizes)
@@ -288,6 +289,18 @@ pub spec fn Order.follows_sizes_if_possible(
   sizes: [Int]?,
 ) -> Bool {
   if can_guess_by(graph, known, sizes) { guesses_by(graph, known, sizes, (a, b) => @points(a, b)) }
+}
+
+// If some order has no guess from a larger size to a smaller, this one has none either.
+pub spec fn Order.only_guesses_down_if_all_do(
+  self,
+  graph: Graph,
+  known: [Arc],
+  sizes: [Int]?,
+) -> Bool {
+  if can_avoid_guessing_down(graph, known, sizes) {
+    never_guesses_down(graph, known, sizes, (a, b) => @points(a, b))
+  }
 }
 
 pub spec fn follow_sizes(arcs: [Arc], sizes: [Int]?) -> Bool {

@@ -78,3 +78,26 @@ pub spec fn can_guess_by(graph: Graph, known: [Arc], sizes: [Int]?) -> Bool {
     fits(graph, known, arcs) and guesses_by(graph, known, sizes, (a, b) => has_arc(arcs, a, b))
   }
 }
+
+pub spec fn is_larger(sizes: [Int]?, a: Int, b: Int) -> Bool {
+  sizes is some(given) and 0 <= a < given.size and 0 <= b < given.size and given[a] > given[b]
+}
+
+// No arc that isn't settled goes from a larger size to a smaller. A tie may point either way.
+pub spec fn never_guesses_down(
+  graph: Graph,
+  known: [Arc],
+  sizes: [Int]?,
+  points: fn(Int, Int) -> Bool,
+) -> Bool {
+  every a: Int, b: Int {
+    if points(a, b) and can_point(graph, known, b, a) { not is_larger(sizes, a, b) }
+  }
+}
+
+pub spec fn can_avoid_guessing_down(graph: Graph, known: [Arc], sizes: [Int]?) -> Bool {
+  any arcs: List<Arc> {
+    fits(graph, known, arcs)
+      and never_guesses_down(graph, known, sizes, (a, b) => has_arc(arcs, a, b))
+  }
+}

@@ -15,6 +15,10 @@ fn first_look_up(certainty: Certainty) -> (Int, Int)? {
   certainty.free_choices.first().map(arc => (min(arc.from, arc.to), max(arc.from, arc.to)))
 }
 
+fn guesses_down(arcs: Pairs, settled: Pairs, sizes: [Int]) -> Bool {
+  arcs.any(((a, b)) => sizes[a] > sizes[b] and not settled.has((a, b)))
+}
+
 // Checks the answer against the one without sizes, and against trying every order. Returns which
 // kind it was.
 fn outcome(size: Size, pairs: Pairs, known: Pairs, sizes: [Int]) -> Outcome {
@@ -33,8 +37,13 @@ fn outcome(size: Size, pairs: Pairs, known: Pairs, sizes: [Int]) -> Outcome {
   expect as_pairs(order.arcs()) == orders[0].sorted()
   expect as_pairs(certainty.free_choices) == model.free_choices(orders)
 
-  // If pointing every edge that isn't settled by its sizes gives an order, that's the answer.
+  // A guess only goes from a larger size to a smaller if every order has such a guess.
   settled = model.settled_arcs(orders)
+  if guesses_down(as_pairs(order.arcs()), settled, sizes) {
+    expect orders.all(other => guesses_down(other, settled, sizes))
+  }
+
+  // If pointing every edge that isn't settled by its sizes gives an order, that's the answer.
   wanted =
     model.guesses(pairs, sizes).map(((a, b)) => if settled.has((b, a)) { (b, a) } else { (a, b) })
   if not model.is_transitive_orientation(size, pairs, wanted) { return :some_against_size }
