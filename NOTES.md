@@ -1,7 +1,7 @@
 # Notes
 
 ## Open questions about the spec
-- **Which guesses should give way when they can't all follow the sizes?** The ticket has every guess point from smaller to larger, but that isn't always an order. For pairs 0–1 and 1–2 with sizes 1, 2, 3, it gives 0->1 and 1->2 with no edge 0–2, which breaks rule 2. On just such inputs rule 2 wins: each free choice follows the sizes, and the other guesses follow from those, so I get 0->1 and 2->1. An early edge, even a tie, can then turn many later ones against their sizes. The alternatives are to decide the edges with the largest differences in size first, or to refuse such sizes, though the ticket calls them only a hint.
+None.
 
 ## Rules that must always hold
 1. Every pair that I give gets exactly one direction, and no other pair gets one.

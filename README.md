@@ -106,10 +106,11 @@ if hiddenorder.orient_by_size(folders, [], [90, 50, 30, 20, 10]) is :transitive(
 }
 ```
 
-- **A guess can go against the sizes,** since two steps must still imply a direct edge. That only happens if no order that keeps your directions has all its guesses follow them. For the path 0–1, 1–2 with sizes 1, 2, 3, the arcs 0->1 and 1->2 would need an edge 0–2, so you get [0->1, 2->1]. A free choice always follows the sizes.
-- **A tie can do that too, even if the sizes are true.** If folder 0 holds a 10-byte file 1 and an empty file 2, the sizes are 10, 10, 0. The tie gives 0->1, which forces 0->2. To avoid that, number each thing before those that hold it, or make every holder's size larger than any inside it.
-- **The order.** Of those that keep your directions, it's the one that follows the sizes at the first edge where they differ. To work it out, take the steps in "Known directions", and point the edge in step 2 by its sizes. The missing edges are still directed by node number.
-- **A size is only a hint.** You get the same settled arcs, contradiction or clash as without sizes. An arc that they direct is still a guess, and free choices mean the same, for the order that you get. So sizes can make the guesses right, but the loop in "Looking up the guesses" takes as many look-ups as before.
+- **The largest differences decide first.** Rank the edges by the difference between their two sizes, largest first, keeping the sequence of step 1 among equal differences. Of the orders that keep your directions, you get the one that follows the sizes at the first edge in that ranking where they differ. To work it out, take the steps in "Known directions" with that ranking as step 1, and point the edge in step 2 by its sizes. Differences are exact for any two Ints. The missing edges are still directed by node number.
+- **A guess can go against the sizes,** since two steps must still imply a direct edge. For the path 0–1, 1–2 with sizes 1, 2, 3, the arcs 0->1 and 1->2 would need an edge 0–2, so you get [0->1, 2->1]. But if some order keeps your directions and has no guess from a larger size to a smaller, yours has none either. So a tie gives way: if folder 0 holds a 10-byte file 1 and an empty file 2, the sizes 10, 10, 0 give [1->0, 2->0].
+- **A size that's far off can still mislead.** The one largest difference decides for all the edges that it forces, however many of them disagree. If folder 0 holds files 1, 2 and 3, the sizes 50, 60, 10, 10 give [1->0, 2->0, 3->0], though file 1's is stale. But with 50, 200, 10, 10 the wrong difference is the largest, and you get [0->1, 0->2, 0->3]. Nothing in the answer flags that. One known direction, such as 2->0, puts it right.
+- **Free choices still go by node number,** for the order that you get, and not by the ranking. So one can go against the sizes, as 1->0 does with 50, 60, 10, 10.
+- **A size is only a hint.** You get the same settled arcs, contradiction or clash as without sizes. An arc that they direct is still a guess. So sizes can make the guesses right, but the loop in "Looking up the guesses" takes as many look-ups as before.
 - **A refusal.** If there aren't exactly as many sizes as nodes, the call fails with a `BadSizes`, which has the `size_count` and the `node_count`. Only a `BadDirection` comes before that.
 
 ## Reading a contradiction
@@ -159,8 +160,9 @@ Those rules hold for `orient_with` and `find_orderings_with` too, where an order
 
 `orient_by_size` and `find_orderings_by_size` keep all the rules above, with two differences: they can also refuse the sizes, and the sizes decide which order you get. For every list of sizes:
 - If your directions are all edges, a call is refused exactly when there aren't as many sizes as nodes. A `BadSizes` has both counts.
-- If another order fits too, yours goes from the smaller size to the larger at the first edge where they differ, or from lower to higher if the sizes are equal. So does each free choice.
-- If some order fits whose guesses all point that way, ties included, then all of yours do. Otherwise a guess that isn't a free choice may go from larger to smaller, even if another order has none that does.
+- If another order fits too, yours goes from the smaller size to the larger at the first edge in the ranking where they differ, or from lower to higher if the sizes are equal.
+- If some order fits whose guesses all point that way, ties included, then all of yours do.
+- If some order fits that has no guess from a larger size to a smaller, then yours has none.
 - The settled arcs are the same as without sizes. So is a contradiction or a clash, arc for arc.
 
 The proofs say nothing about time or memory, or about which of several valid chains or clashes you get.
@@ -173,7 +175,7 @@ For now, `stet release` fails for any program that calls `orient_with`, `find_or
 - That the four steps in "Which answer you get" arrive at the order and the lists that are proved. A model follows them for every graph of up to six nodes, and for random ones of up to 140. With known directions or sizes, it follows them just for the random ones.
 - That a clash has at most one more arc than the graph has edges.
 - That looking up free choices ends on the true order, which is tried on 200 trees of 50 folders. Also that adding them all to what you know gives the same order, with everything settled.
-- That true sizes give the true order of a tree of 3,000 folders, where each is larger than any inside it. Also that sizes don't change which edge is the first to look up.
+- That true sizes give the true order of a tree of 3,000 folders, where each is larger than any inside it, and that one stale size doesn't turn it over. Also that sizes don't change which edge is the first to look up.
 - The answers that this page shows, and how a `BadPair`, a `BadDirection`, a `BadSizes` and an `Arc` print.
 - How time and memory grow. test/growth.stet counts the work and the heap bytes at two sizes, on eleven shapes of graph for `Graph.new`, `orient`, `orient_with` and `orient_by_size`, and on three for the calls that find two lists. The sizes that it gives the nodes are random. It fails if either grows over 30% more than "Size" allows. Another shape could do worse, and the times in the table are only measured.
 - That the numbering makes little difference to the time for a graph with many triangles. The same script tries just one kind of renumbering: it moves whole groups of 64 nodes about in three such graphs, and allows 30% more work. Scattering those nodes singly among many others can take 100 times as long. See bug 2 in REVIEWS.md.

@@ -54,11 +54,24 @@ pub fn orient_with(graph: Graph, known: [Arc], sizes: [Int]?) -> GuidedOrientati
 
   proof needed_arcs_are_settled(graph, known, search.trail.arcs)
   settled = search.order_so_far(graph)
-  free_choices = search.choose_the_rest(graph, sizes, proof_only(known))
+
+  // Free choices go by node number, so with sizes the order is found first, and then retraced.
+  guide = if sizes is some(given) {
+    some((copy search).order_by_size(graph, given, proof_only(known)))
+  } else {
+    none
+  }
+
+  free_choices = search.choose_the_rest(graph, guide, proof_only(known))
   spec all = search.trail.arcs
   order = Order { later: take search.unused_into }
-  proof explains_order(graph, known, sizes, free_choices, all, order)
-  proof follows_sizes_if_any_order_does(graph, known, sizes, free_choices, all, order)
+  proof if guide is some(ranked) {
+    retraces_order(graph, known, sizes, ranked, free_choices, all)
+  }
+
+  proof explains_order(graph, known, free_choices, all, order)
+  proof is_first_in_ranking(graph, known, sizes, all, order)
+  proof follows_sizes_if_any_order_does(graph, known, sizes, all, order)
   :transitive(order, Certainty { settled, free_choices })
 }
 
@@ -132,30 +145,65 @@ fn Search.order_so_far(self, graph: Graph) -> Order {
   Order { later }
 }
 
-// Guesses at each edge that's still undirected, and returns those choices. What a choice implies is
-// taken whatever the sizes say, or else two steps might have no direct edge.
+// Guesses at each edge that's still undirected, with the largest differences in size first. What a
+// guess implies is taken whatever the sizes say, or else two steps might have no direct edge.
+fn Search.order_by_size(take self, graph: Graph, sizes: [Int], known: ProofOnly<[Arc]>) -> Order {
+  proved require @matches(graph) and can_be_oriented(graph) and is_consistent(graph, @trail.arcs)
+  proved require keeps(@trail.arcs, known) and is_needed(graph, known, [], @trail.arcs)
+  proved require sizes.size == graph.node_count()
+  claim result.orients(graph)
+  claim any arcs: List<Arc> { is_ranked_order(graph, known, sizes, result, arcs) }
+
+  guesses = ranked_guesses(graph, sizes)
+  proof starts_ranking(graph, known, sizes, @trail.arcs)
+  for at, guess in guesses {
+    invariant @matches(graph) and is_consistent(graph, @trail.arcs) and keeps(@trail.arcs, known)
+    invariant went_by_rank(graph, known, sizes, @trail.arcs)
+    invariant directs_each(@trail.arcs, guesses[..at])
+
+    prove graph.joins(guess.from, guess.to)
+    if @has_taken(guess) or @has_taken(guess.reversed()) { continue }
+    spec taken = @trail.arcs
+    proof is_next_in_ranking(graph, sizes, guesses, taken, at)
+    @add_with_implied(graph, guess)
+    proof keeps_ranking(graph, known, sizes, taken, guess, @trail.arcs)
+  }
+
+  spec all = @trail.arcs
+  proof ends_ranking(graph, sizes, guesses, all)
+  order = Order { later: take @unused_into }
+  prove is_ranked_order(graph, known, sizes, order, all)
+  order
+}
+
+// Directs each edge that's still undirected, by node number, and returns those choices. Each points
+// as it does in the guide, or without one from the lower node to the higher.
 fn Search.choose_the_rest(
   edit self,
   graph: Graph,
-  sizes: [Int]?,
+  guide: Order?,
   known: ProofOnly<[Arc]>,
 ) -> List<Arc> {
   proved require @matches(graph) and can_be_oriented(graph) and is_consistent(graph, @trail.arcs)
   proved require keeps(@trail.arcs, known) and is_needed(graph, known, [], @trail.arcs)
-  proved require has_size_for_each(graph, sizes)
+  proved require if guide is some(order) { order.orients(graph) }
   claim @matches(graph)
     and fits(graph, known, @trail.arcs)
     and has_chosen(graph, known, result, @trail.arcs)
-    and follow_sizes(result, sizes)
+    and follow_guide(result, guide)
+  claim if guide is none { went_by_rank(graph, known, none, @trail.arcs) }
 
   var choices = List<Arc>()
   proof starts_choosing(graph, known, @trail.arcs)
+  proof starts_ranking(graph, known, none, @trail.arcs)
   for from, row in graph.neighbors() {
     invariant directs_up_to(graph, @trail.arcs, from, 0)
 
     targets = row.list()
     for at, to in targets {
       invariant @matches(graph) and has_chosen(graph, known, choices, @trail.arcs)
+      invariant follow_guide(choices, guide)
+      invariant if guide is none { went_by_rank(graph, known, none, @trail.arcs) }
       invariant directs_up_to(
         graph,
         @trail.arcs,
@@ -169,9 +217,13 @@ fn Search.choose_the_rest(
         and @has_taken(arc.reversed()) == has_arc(@trail.arcs, to, from)
       if @has_taken(arc) or @has_taken(arc.reversed()) { continue }
       spec taken = @trail.arcs
-      choice = guess_between(from, to, sizes)
+      choice = if guide is some(order) and order.precedes(to, from) { arc.reversed() } else { arc }
       @add_with_implied(graph, choice)
       proof keeps_choosing(graph, known, choices, taken, choice, @trail.arcs)
+      proof if guide is none {
+        keeps_ranking(graph, known, none, taken, choice, @trail.arcs)
+      }
+
       prove directs_up_to(graph, @trail.arcs, from, to + 1)
       choices.push(choice)
     }
@@ -270,7 +322,7 @@ pub spec fn is_answer(
     and order.only_guesses_down_if_all_do(graph, known, sizes)
     and certainty.has_settled_arcs(graph, known)
     and order.has_free_choices(graph, known, certainty.free_choices)
-    and follow_sizes(certainty.free_choices, sizes)
+    and if sizes is none { follow_guide(certainty.free_choices, none) }
 }
 
 pub spec fn Order.is_first_keeping(self, graph: Graph, known: [Arc], sizes: [Int]?) -> Bool {
@@ -303,8 +355,10 @@ pub spec fn Order.only_guesses_down_if_all_do(
   }
 }
 
-pub spec fn follow_sizes(arcs: [Arc], sizes: [Int]?) -> Bool {
-  every arc in arcs { is_smaller(sizes, arc.from, arc.to) }
+pub spec fn follow_guide(arcs: [Arc], guide: Order?) -> Bool {
+  every arc in arcs {
+    if guide is some(order) { order.points(arc.from, arc.to) } else { arc.from < arc.to }
+  }
 }
 
 pub spec fn Certainty.settles(self, a: Int, b: Int) -> Bool { @settled.points(a, b) }
@@ -327,14 +381,6 @@ pub spec fn Order.could_turn(self, graph: Graph, known: [Arc], arc: Arc) -> Bool
   any arcs: List<Arc> {
     fits(graph, known, arcs) and has_arc(arcs, arc.to, arc.from) and every a: Int, b: Int {
       if @points(a, b) and is_earlier_edge(a, b, arc.from, arc.to) { has_arc(arcs, a, b) }
-    }
-  }
-}
-
-pub spec fn is_sorted_by_edge(arcs: [Arc]) -> Bool {
-  every j in 0..arcs.size {
-    every i in 0..j {
-      is_earlier_edge(arcs[i].from, arcs[i].to, arcs[j].from, arcs[j].to)
     }
   }
 }

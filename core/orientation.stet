@@ -5,14 +5,15 @@
 // Unlike Golumbic's method it never removes an edge, so each step of a chain holds in the whole
 // graph.
 
-part guided, clash, proofs/implied, proofs/paths, proofs/certainty, proofs/listing
+part guided, clash, proofs/implied, proofs/paths, proofs/certainty, proofs/ranking, proofs/listing
 
 import ./graph {
-  Arc, Graph, agree_before, are_edges, can_avoid_guessing_down, can_be_kept, can_be_oriented, can_guess_by, can_point,
-  clash_rules_out_orders, clashes, comes_first, contradicts, fits, guess_between, guesses_by,
-  has_arc, has_size_for_each, have_same_arcs, is_chain_from_known, is_earlier_edge, is_forced,
-  is_order, is_preferred_by, is_smaller, is_sorted_without_repeats, is_transitive_orientation,
-  keeps, meets, never_guesses_down, row_has, rules_out_arcs,
+  Arc, Graph, agree_above, are_edges, can_avoid_guessing_down, can_be_kept, can_be_oriented,
+  can_guess_by, can_point, clash_rules_out_orders, clashes, comes_first, contradicts, fits,
+  ranked_guesses, guesses_by, has_arc, has_size_for_each, have_same_arcs, is_chain_from_known,
+  is_earlier_edge, is_forced, is_guess, is_larger, is_order, is_ranked, is_sorted_by_edge,
+  is_preferred_by, is_smaller, is_sorted_without_repeats, is_transitive_orientation, keeps, meets,
+  never_guesses_down, ranks_before, row_has, rules_out_arcs,
 }
 import ./node_set { NodeSet }
 import ./partial {

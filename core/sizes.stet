@@ -17,15 +17,57 @@ pub fn check_sizes(graph: Graph, sizes: [Int]) fails BadSizes {
   }
 }
 
-// Points an edge from its smaller node to its larger one. Without sizes, or between equal ones, it
-// points from the lower node to the higher.
-pub fn guess_between(low: Size, high: Size, sizes: [Int]?) -> Arc {
-  proved require low < high and if sizes is some(given) { high < given.size }
-  claim result == Arc { from: low, to: high } or result == Arc { from: high, to: low }
-  claim is_smaller(sizes, result.from, result.to)
+// Returns a guess for each edge, with the largest differences in size first.
+pub fn ranked_guesses(graph: Graph, sizes: [Int]) -> List<Arc> {
+  proved require sizes.size == graph.node_count()
+  claim every arc: Arc { result.has(arc) == is_guess(graph, sizes, arc) }
+  claim is_ranked(sizes, result)
 
-  rising = Arc { from: low, to: high }
-  if sizes is some(given) and given[low] > given[high] { rising.reversed() } else { rising }
+  // The sort is stable, so equal differences stay in the sequence of their edges.
+  var guesses = guesses_by_edge(graph, sizes)
+  guesses.sort_by_int(arc => rank_key(sizes[arc.from], sizes[arc.to]))
+  guesses
+}
+
+// Points each edge from its smaller node to its larger one, or else from the lower to the higher.
+fn guesses_by_edge(graph: Graph, sizes: [Int]) -> List<Arc> {
+  proved require sizes.size == graph.node_count()
+  claim every arc: Arc { result.has(arc) == is_guess(graph, sizes, arc) }
+  claim is_sorted_by_edge(result)
+
+  var guesses = List<Arc>()
+  for low, row in graph.neighbors() {
+    invariant is_sorted_by_edge(guesses)
+    invariant every arc: Arc {
+      guesses.has(arc) == (is_guess(graph, sizes, arc) and min(arc.from, arc.to) < low)
+    }
+
+    targets = row.list()
+    for at, high in targets {
+      invariant is_sorted_by_edge(guesses)
+      invariant every arc: Arc {
+        guesses.has(arc)
+          == (is_guess(graph, sizes, arc)
+            and (min(arc.from, arc.to) < low
+              or min(arc.from, arc.to) == low
+                and (at == targets.size or max(arc.from, arc.to) < targets[at])))
+      }
+
+      prove graph.joins(low, high)
+      if high < low { continue }
+      rising = Arc { from: low, to: high }
+      guesses.push(if sizes[low] > sizes[high] { rising.reversed() } else { rising })
+    }
+  }
+
+  guesses
+}
+
+// A difference can take all 64 bits, so this counts down from the largest Int.
+fn rank_key(smaller: Int, larger: Int) -> Int {
+  require smaller <= larger
+
+  Int(i128(Int.max_value()) - (i128(larger) - i128(smaller)))
 }
 
 // The claims are written in these terms.
@@ -47,17 +89,64 @@ pub spec fn gives_both_counts(problem: BadSizes, graph: Graph, sizes: [Int]) -> 
   problem.size_count == sizes.size and problem.node_count == graph.node_count()
 }
 
-// At the first edge where two orientations differ, `points` goes from the smaller node to the
-// larger.
+pub spec fn is_guess(graph: Graph, sizes: [Int]?, arc: Arc) -> Bool {
+  graph.joins(arc.from, arc.to) and is_smaller(sizes, arc.from, arc.to)
+}
+
+// Without sizes, every edge is a tie.
+pub spec fn difference(sizes: [Int]?, a: Int, b: Int) -> Int {
+  if sizes is some(given) and 0 <= a < given.size and 0 <= b < given.size {
+    max(given[a], given[b]) - min(given[a], given[b])
+  } else {
+    0
+  }
+}
+
+// The edge a–b has a larger difference than c–d, or it has the same and is earlier.
+pub spec fn ranks_before(sizes: [Int]?, a: Int, b: Int, c: Int, d: Int) -> Bool {
+  difference(sizes, a, b) > difference(sizes, c, d)
+    or difference(sizes, a, b) == difference(sizes, c, d) and is_earlier_edge(a, b, c, d)
+}
+
+pub spec fn is_ranked(sizes: [Int]?, arcs: [Arc]) -> Bool {
+  every j in 0..arcs.size {
+    every i in 0..j {
+      ranks_before(sizes, arcs[i].from, arcs[i].to, arcs[j].from, arcs[j].to)
+    }
+  }
+}
+
+pub spec fn is_sorted_by_edge(arcs: [Arc]) -> Bool {
+  every j in 0..arcs.size {
+    every i in 0..j {
+      is_earlier_edge(arcs[i].from, arcs[i].to, arcs[j].from, arcs[j].to)
+    }
+  }
+}
+
+// At the first edge in the ranking where two orientations differ, `points` goes from the smaller
+// node to the larger.
 pub spec fn is_preferred_by(
   sizes: [Int]?,
   points: fn(Int, Int) -> Bool,
   other: fn(Int, Int) -> Bool,
 ) -> Bool {
   every a: Int, b: Int {
-    if points(a, b) and not other(a, b) and agree_before(points, other, a, b) {
+    if points(a, b) and not other(a, b) and agree_above(sizes, points, other, a, b) {
       is_smaller(sizes, a, b)
     }
+  }
+}
+
+pub spec fn agree_above(
+  sizes: [Int]?,
+  points: fn(Int, Int) -> Bool,
+  other: fn(Int, Int) -> Bool,
+  a: Int,
+  b: Int,
+) -> Bool {
+  every c: Int, d: Int {
+    if ranks_before(sizes, c, d, a, b) { points(c, d) == other(c, d) }
   }
 }
 

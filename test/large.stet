@@ -39,16 +39,18 @@ fn time_order(shape: Str, size: Size, pairs: Pairs) {
 
   sizes = random_sizes(size)
   last_start = Clock.monotonic()
-  :transitive(_, certainty) =
+  :transitive(sized, _) =
     hiddenorder.orient_by_size(Graph.new(size, pairs), [], sizes) else panic("sizes lost the order")
   report("orient_by_size", shape, size, pairs, last_start)
-  check_choices(certainty.free_choices, sizes)
+  check_largest_difference(sized.arcs(), sizes)
 }
 
-fn check_choices(choices: [Arc], sizes: [Int]) {
-  if choices.is_empty() or choices.any(arc => sizes[arc.from] > sizes[arc.to]) {
-    panic("the free choices don't follow the sizes")
-  }
+// With nothing known, the first edge in the ranking follows the sizes.
+fn check_largest_difference(arcs: [Arc], sizes: [Int]) {
+  first = arcs.min_by(
+    arc => (-(sizes[arc.to] - sizes[arc.from]).abs(), min(arc.from, arc.to), max(arc.from, arc.to))
+  ) else panic("the order has no arcs")
+  if sizes[first.from] > sizes[first.to] { panic("the largest difference didn't decide") }
 }
 
 // Some directions to know, which aren't those that the package would guess.
@@ -98,13 +100,13 @@ fn time_lists(shape: Str, size: Size, pairs: Pairs) {
 
   sizes = random_sizes(size)
   last_start = Clock.monotonic()
-  :two_orderings(_, certainty, _) = hiddenorder.find_orderings_by_size(
+  :two_orderings(sized, _, _) = hiddenorder.find_orderings_by_size(
     Graph.new(size, pairs),
     [],
     sizes,
   ) else panic("sizes lost the lists")
   report("find_orderings_by_size", shape, size, pairs, last_start)
-  check_choices(certainty.free_choices, sizes)
+  check_largest_difference(sized.arcs(), sizes)
 }
 
 fn report(call: Str, shape: Str, size: Size, pairs: Pairs, start: MonotonicTime) {

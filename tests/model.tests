@@ -131,6 +131,8 @@ pub fn is_clash(pairs: Pairs, known: Pairs, chains: [Pairs]) -> Bool {
 // Each edge once, as its lower node and then its higher one, sorted.
 fn sorted_edges(pairs: Pairs) -> Pairs { edge_set(pairs).keys().filter(((a, b)) => a < b).sorted() }
 
+fn by_edge(arcs: Pairs) -> Pairs { arcs.sorted_by(((a, b)) => (min(a, b), max(a, b))) }
+
 // Tries every way of directing the edges, and returns the first that's transitive, sorted. An edge
 // is only reversed once every way of directing the edges after it has been tried.
 pub fn first_orientation(size: Size, pairs: Pairs) -> Pairs? {
@@ -152,16 +154,18 @@ pub fn can_be_oriented(size: Size, pairs: Pairs) -> Bool {
   first_orientation(size, pairs) is not none
 }
 
-// Each edge once, in the same sequence, from the smaller size to the larger. Without sizes, or
-// between equal ones, it's from the lower node to the higher.
+// Each edge once, from the smaller size to the larger, with the largest differences first. Without
+// sizes, or between equal ones, it's from the lower node to the higher.
 pub fn guesses(pairs: Pairs, sizes: [Int]?) -> Pairs {
   edges = sorted_edges(pairs)
   given = sizes else return edges
-  edges.map(((a, b)) => if (given[a], a) < (given[b], b) { (a, b) } else { (b, a) })
+  edges
+    .map(((a, b)) => if (given[a], a) < (given[b], b) { (a, b) } else { (b, a) })
+    .sorted_by(((a, b)) => (i128(given[a]) - i128(given[b]), min(a, b), max(a, b)))
 }
 
 // Every order that keeps the known directions, with its arcs in the sequence of their edges. Of two
-// orders, the one that has the guess for the edge where they first differ comes first.
+// orders, the one that has the first guess on which they differ comes first.
 pub fn orders_keeping(size: Size, pairs: Pairs, known: Pairs, sizes: [Int]? = none) -> List<Pairs> {
   edges = edge_set(pairs)
   var orders: List<Pairs> = [[]]
@@ -176,9 +180,10 @@ pub fn orders_keeping(size: Size, pairs: Pairs, known: Pairs, sizes: [Int]? = no
     )
   }
 
-  orders.filter(
+  orders.retain(
     arcs => is_transitive_orientation(size, pairs, arcs) and known.all(arc => arcs.has(arc))
   )
+  orders.map(arcs => by_edge(arcs))
 }
 
 // The arcs that all these orders have, sorted.
@@ -227,16 +232,28 @@ pub fn guided_by_hand(
   sizes: [Int]? = none,
 ) -> (Pairs, Pairs, Pairs) {
   edges = edge_set(pairs)
-  var taken = Set<(Int, Int)>(), choices: Pairs = []
-  direct_by_hand(size, edges, known, edit taken)
-  settled = taken.keys().sorted()
-  for (from, to) in guesses(pairs, sizes) {
+  var settled = Set<(Int, Int)>()
+  direct_by_hand(size, edges, known, edit settled)
+  (order, _) = guess_by_hand(size, edges, settled, guesses(pairs, sizes))
+  (_, choices) = guess_by_hand(size, edges, settled, by_edge(order))
+  (order, settled.keys().sorted(), choices)
+}
+
+// Takes each guess whose edge has no direction yet. Returns all the arcs, and those guesses.
+fn guess_by_hand(
+  size: Size,
+  edges: Set<(Int, Int)>,
+  settled: Set<(Int, Int)>,
+  wanted: Pairs,
+) -> (Pairs, Pairs) {
+  var taken = copy settled, choices: Pairs = []
+  for (from, to) in wanted {
     if taken.has((from, to)) or taken.has((to, from)) { continue }
     choices.push((from, to))
     direct_by_hand(size, edges, [(from, to)], edit taken)
   }
 
-  (taken.keys().sorted(), settled, choices)
+  (taken.keys().sorted(), choices)
 }
 
 fn direct_by_hand(

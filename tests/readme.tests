@@ -73,3 +73,17 @@ test "a path with rising sizes gives the order that is shown" {
     orient_by_size(Graph(3, [(0, 1), (1, 2)]), [], [1, 2, 3]) else panic("it fits")
   expect readme_shows("would need an edge 0–2, so you get {order.arcs()}.")
 }
+
+fn folder_by_size(sizes: [Int], known: [Arc] = []) -> Text {
+  folder = Graph(sizes.size, List.filled_by(sizes.size - 1, file => (0, file + 1)))
+  :transitive(order, _) = orient_by_size(folder, known, sizes) else panic("it fits")
+  "{order.arcs()}"
+}
+
+test "a tie, a stale size and one that's far off give the orders that are shown" {
+  expect readme_shows("the sizes 10, 10, 0 give {folder_by_size([10, 10, 0])}.")
+  expect readme_shows("the sizes 50, 60, 10, 10 give {folder_by_size([50, 60, 10, 10])},")
+  far_off = [50, 200, 10, 10]
+  expect readme_shows("is the largest, and you get {folder_by_size(far_off)}.")
+  expect folder_by_size(far_off, as_arcs([(2, 0)])) == "[1->0, 2->0, 3->0]"
+}

@@ -87,9 +87,15 @@ test "graphs of three to seven nodes, with sizes and a few known directions" {
 
 test "a guess goes against the sizes where following them would leave two steps with no edge" {
   path = Graph(3, [(0, 1), (1, 2)])
-  :transitive(order, certainty) = orient_by_size(path, [], each([1, 2, 3], [5, 5, 5], [5, 5, 9]))
+  :transitive(order, certainty) = orient_by_size(path, [], each([1, 2, 3], [5, 5, 5], [1, 5, 5]))
     else panic("a path has an order")
   expect "{order.arcs()} {certainty.free_choices}" == "[0->1, 2->1] [0->1]"
+}
+
+test "a tie gives way where following it would turn a real difference over" {
+  :transitive(order, certainty) =
+    orient_by_size(Graph(3, [(0, 1), (1, 2)]), [], [5, 5, 9]) else panic("a path has an order")
+  expect "{order.arcs()} {certainty.free_choices}" == "[1->0, 1->2] [1->0]"
 }
 
 test "a guess goes against the sizes where following them would close a loop with a known direction" {

@@ -184,22 +184,10 @@ proof fn keeps_choosing(
   }
 }
 
-// The first edge where another order differs is a free choice, and those follow the sizes.
-proof fn explains_order(
-  graph: Graph,
-  known: [Arc],
-  sizes: [Int]?,
-  choices: [Arc],
-  taken: [Arc],
-  order: Order,
-) {
-  require has_chosen(graph, known, choices, taken),
-    fits(graph, known, taken),
-    follow_sizes(choices, sizes)
-  require every a: Int, b: Int { order.points(a, b) == has_arc(taken, a, b) }
+proof fn explains_order(graph: Graph, known: [Arc], choices: [Arc], taken: [Arc], order: Order) {
+  require has_chosen(graph, known, choices, taken), fits(graph, known, taken), order.has_just(taken)
 
-  claim order.orients(graph) and order.is_first_keeping(graph, known, sizes)
-  claim order.has_free_choices(graph, known, choices)
+  claim order.orients(graph) and order.has_free_choices(graph, known, choices)
 
   prove every arc: Arc {
     order.could_turn(graph, known, arc) == is_free(graph, known, taken, arc)
@@ -213,49 +201,8 @@ proof fn explains_order(
         }
     }
   }
-
-  prove every arcs: List<Arc>, a: Int, b: Int {
-    if fits(graph, known, arcs)
-        and order.points(a, b)
-        and not has_arc(arcs, a, b)
-        and agree_before(
-          (from, to) => order.points(from, to),
-          (from, to) => arcs.has(Arc { from, to }),
-          a,
-          b,
-        ) {
-      is_smaller(sizes, a, b)
-    }
-  } by {
-    prove turns_at(graph, known, taken, Arc { from: a, to: b }, arcs)
-    prove choices.has(Arc { from: a, to: b })
-  }
 }
 
-// An order whose guesses all follow the sizes makes the same free choices, so it's the same order.
-proof fn follows_sizes_if_any_order_does(
-  graph: Graph,
-  known: [Arc],
-  sizes: [Int]?,
-  choices: [Arc],
-  taken: List<Arc>,
-  order: Order,
-) {
-  require has_chosen(graph, known, choices, taken),
-    fits(graph, known, taken),
-    follow_sizes(choices, sizes)
-  require every a: Int, b: Int { order.points(a, b) == has_arc(taken, a, b) }
-
-  claim order.follows_sizes_if_possible(graph, known, sizes)
-
-  prove every arcs: List<Arc> {
-    if fits(graph, known, arcs) and guesses_by(graph, known, sizes, (a, b) => has_arc(arcs, a, b)) {
-      keeps(arcs, taken)
-    }
-  } by {
-    prove every choice in choices { arcs.has(choice) } by {
-      prove has_arc(taken, choice.from, choice.to)
-      prove can_point(graph, known, choice.from, choice.to)
-    }
-  }
+spec fn Order.has_just(self, arcs: [Arc]) -> Bool {
+  every a: Int, b: Int { @points(a, b) == has_arc(arcs, a, b) }
 }
