@@ -69,3 +69,25 @@ pub fn numbers_with_gaps(size: Size, gaps: u16) -> List<Int> {
 
   numbers
 }
+
+// Pairs all of some nodes with each other.
+pub fn clique(nodes: [Int]) -> Pairs {
+  var pairs: Pairs = []
+  for at, b in nodes {
+    for a in nodes[..at] { pairs.push((a, b)) }
+  }
+
+  pairs
+}
+
+// Where the first few of many nodes end up in the numbering.
+pub type Layout = first | random | every_64th
+
+// Gives each node a new number. `count` is a multiple of 64.
+pub fn Layout.numbers(self, count: Size) -> List<Int> {
+  match self {
+    :first => List.filled_by(count, node => Int(node))
+    :random => shuffled(count)
+    :every_64th => List.filled_by(count, node => node % (count / 64) * 64 + node / (count / 64))
+  }
+}
