@@ -9,7 +9,7 @@ import exec
 import hiddenorder { Arc, Graph }
 import random
 import tasks
-import ./shapes { Pairs }
+import ./shapes { Layout, Pairs }
 
 // How much more each unit of a graph may cost at the larger size. It allows for binary searches,
 // and for lists whose spare room differs.
@@ -135,6 +135,45 @@ pub fn marks_guesses_with_gaps(shape: Shape, size: Size, gaps: u16) -> Bool {
   hiddenorder.orient_with(graph_with_gaps(shape, size, gaps), []) is :transitive(_, _)
 }
 
+// Graphs with many triangles, which are numbered so that paired nodes are near each other.
+type Crowd =
+  | one_ranking
+  | random_points
+  | many_rankings
+  | rankings_in_a_folder
+  | overlapping_rankings
+
+const crowd_node_count = 32_768
+
+fn Crowd.pairs(self) -> Pairs {
+  match self {
+    :one_ranking => rankings(count: 1, size: 512, step: 512)
+    :random_points => shapes.rising_pairs(shapes.shuffled(512))
+    :many_rankings => rankings(count: 16, size: 192, step: 192)
+    :rankings_in_a_folder => rankings(count: 16, size: 192, step: 192)
+      + List.filled_by(crowd_node_count - 1, node => (Int(node), crowd_node_count - 1))
+    :overlapping_rankings => rankings(count: 24, size: 192, step: 96)
+  }
+}
+
+// Groups whose nodes are all paired. Each starts `step` nodes after the one before.
+fn rankings(count: Size, size: Size, step: Size) -> Pairs {
+  var pairs: Pairs = []
+  for at in 0..count {
+    pairs.append(shapes.clique(List.filled_by(size, i => at * step + i)))
+  }
+
+  pairs
+}
+
+pub fn orients_crowd(crowd: Crowd, layout: Layout) -> Bool {
+  numbers = layout.numbers(crowd_node_count)
+  graph = Graph.new(numbers.size, crowd.pairs().map(((a, b)) => (numbers[a], numbers[b])))
+  hiddenorder.orient(graph) is :transitive(_)
+    and hiddenorder.orient_by_size(graph, [], shapes.random_sizes(numbers.size))
+      is :transitive(_, _)
+}
+
 data Cost { work: Int, bytes: Int }
 
 fn measure(line: Str) -> Cost {
@@ -215,6 +254,21 @@ fn cost_with_gaps(call: Str, shape: Shape, gaps: Int) -> Cost {
   measure("{call}(:{shape.name}, 1_024, {gaps})")
 }
 
+// Scattered numbers have to be sorted, which may cost as much again as the rest of these graphs.
+fn ignores_scattering(crowd: Crowd) -> Bool {
+  plain = measure("orients_crowd(:{crowd.name}, :first)")
+  results = [Layout.random, :every_64th].map(layout => {
+    scattered = measure("orients_crowd(:{crowd.name}, :{layout.name})")
+    keeps_pace(
+      "{crowd.name}, {layout.name}, against twice its cost when numbered first",
+      Run { cost: plain, allowance: Cost { work: 1, bytes: 1 } },
+      Run { cost: scattered, allowance: Cost { work: 2, bytes: 2 } },
+    )
+  })
+
+  not results.has(false)
+}
+
 // Tries each call that finds an order.
 fn orders_keep_pace(shape: Shape) -> Bool {
   var results = List<Bool>()
@@ -253,5 +307,6 @@ fn main() -> u8 {
     results.push(ignores_gaps("marks_guesses_with_gaps", shape))
   }
 
+  for crowd in Crowd.all { results.push(ignores_scattering(crowd)) }
   if results.has(false) { 1 } else { 0 }
 }
