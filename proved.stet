@@ -26,9 +26,7 @@ pub proof fn listing_is_ignored(node_count: Size, pairs: [(Int, Int)], relisted:
     identical(one, other)
   }
 
-  if Graph.new(node_count, pairs) returns one and Graph.new(node_count, relisted) returns other {
-    same_edges_are_identical(one, other)
-  }
+  same_edges_are_identical(node_count, pairs, relisted)
 }
 
 // Apart from a refusal, no part of an answer depends on the sequence of the known directions, or on

@@ -2,15 +2,14 @@
 
 part chain, known, sizes, proofs/loops
 
+import ./arc_set { ArcSet, row_has }
 import ./node_set { NodeSet, same_members_are_identical }
 
-pub type Graph { rows: List<NodeSet> }
+// `edges` has each one both ways.
+pub type Graph { edges: ArcSet }
   claim every a: Int, b: Int {
     if @joins(a, b) { a != b and @joins(b, a) }
   }
-
-  // So the same edges are always stored the same way.
-  claim are_compact(@rows)
 
 // Says what's wrong with a pair. `pair` is its position in the list that was given.
 pub type BadPair = unknown_node(pair: Size, node: Int) | same_node(pair: Size, node: Int)
@@ -46,6 +45,18 @@ pub fn Graph.new(node_count: Size, pairs: [(Int, Int)]) -> Graph fails BadPair {
     is_first_bad_pair(node_count, pairs, at) and pairs[at] == (node, node)
   }
 
+  Graph { edges: ArcSet(checked_rows(node_count, pairs)) }
+}
+
+// Returns the neighbors of each node. The same edges always give the very same rows.
+fn checked_rows(node_count: Size, pairs: [(Int, Int)]) -> List<NodeSet> fails BadPair {
+  claim if succeeds { result.size == node_count and are_compact(result) }
+  claim if succeeds {
+    every a: Int, b: Int {
+      row_has(result, a, b) == (pairs.has((a, b)) or pairs.has((b, a)))
+    }
+  }
+
   var builder = Builder { rows: List.filled(node_count, NodeSet()), waiting: [] }
   for at, (a, b) in pairs {
     invariant every x: Int, y: Int {
@@ -59,7 +70,7 @@ pub fn Graph.new(node_count: Size, pairs: [(Int, Int)]) -> Graph fails BadPair {
     builder.add(b, a)
   }
 
-  Graph { rows: builder.finish() }
+  builder.finish()
 }
 
 // Adding to a large row at random places would take quadratic time. So once a row is large, its
@@ -104,17 +115,24 @@ spec fn Builder.is_valid(self) -> Bool {
     and every arc in @waiting { 0 <= arc.from < @rows.size and 0 <= arc.to < @rows.size }
 }
 
-pub fn Graph.node_count(self) -> Size { @rows.size }
+pub fn Graph.node_count(self) -> Size { @edges.node_count() }
 
 // Returns false if either number isn't a node.
 pub fn Graph.has_edge(self, a: Int, b: Int) -> Bool {
   claim result == @joins(a, b)
 
-  0 <= a < @rows.size and 0 <= b < @rows.size and @rows[a].has(b)
+  0 <= a < @node_count() and 0 <= b < @node_count() and @edges.has(a, b)
 }
 
-// Returns the neighbors of each node, by its number.
-internal fn Graph.neighbors(self) -> [NodeSet] { @rows }
+// Returns each edge, both ways.
+internal fn Graph.arcs(self) -> read ArcSet { @edges }
+
+// Returns them in rising order.
+internal fn Graph.neighbors(self, node: Size) -> List<Size> {
+  require node < @node_count()
+
+  @edges.targets(node)
+}
 
 // Returns the graph of the missing edges.
 pub fn Graph.complement(self) -> Graph {
@@ -126,14 +144,14 @@ pub fn Graph.complement(self) -> Graph {
   }
 
   var rows = List<NodeSet>()
-  for a in 0..@rows.size {
-    invariant rows.size == a and are_compact(rows)
+  for a in 0..@node_count() {
+    invariant rows.size == a
     invariant every x: Int, y: Int {
       row_has(rows, x, y) == (0 <= x < a and 0 <= y < nodes and x != y and not @joins(x, y))
     }
 
     var row = NodeSet()
-    for b in 0..@rows.size {
+    for b in 0..@node_count() {
       invariant every y: Int { row.holds(y) == (0 <= y < b and a != y and not @joins(a, y)) }
 
       if a != b and not @has_edge(a, b) { row.add(b) }
@@ -142,15 +160,11 @@ pub fn Graph.complement(self) -> Graph {
     rows.push(row)
   }
 
-  Graph { rows }
+  Graph { edges: ArcSet(rows) }
 }
 
 // Whether there's an edge between two nodes. Claims use this in place of `has_edge`.
-pub spec fn Graph.joins(self, a: Int, b: Int) -> Bool { row_has(@rows, a, b) }
-
-pub spec fn row_has(rows: [NodeSet], a: Int, b: Int) -> Bool {
-  0 <= a < rows.size and rows[a].holds(b)
-}
+pub spec fn Graph.joins(self, a: Int, b: Int) -> Bool { @edges.holds(a, b) }
 
 pub spec fn is_first_bad_pair(node_count: Int, pairs: [(Int, Int)], at: Int) -> Bool {
   0 <= at < pairs.size
@@ -166,13 +180,27 @@ spec fn are_compact(rows: [NodeSet]) -> Bool {
   every row in rows { row.is_compact() }
 }
 
-pub proof fn same_edges_are_identical(one: Graph, other: Graph) {
-  require one.node_count() == other.node_count()
-  require every a: Int, b: Int { one.joins(a, b) == other.joins(a, b) }
+pub proof fn same_edges_are_identical(
+  node_count: Size,
+  pairs: [(Int, Int)],
+  relisted: [(Int, Int)],
+) {
+  require every a: Int, b: Int {
+    (pairs.has((a, b)) or pairs.has((b, a))) == (relisted.has((a, b)) or relisted.has((b, a)))
+  }
 
-  claim identical(one, other)
+  claim if Graph.new(node_count, pairs) returns one
+      and Graph.new(node_count, relisted) returns other {
+    identical(one, other)
+  }
 
-  prove every a in 0..one.rows.size { identical(one.rows[a], other.rows[a]) } by {
-    same_members_are_identical(one.rows[a], other.rows[a])
+  if checked_rows(node_count, pairs) returns one
+      and checked_rows(node_count, relisted) returns other {
+    prove every a in 0..node_count { identical(one[a], other[a]) } by {
+      prove every b: Int { row_has(one, a, b) == row_has(other, a, b) }
+      same_members_are_identical(one[a], other[a])
+    }
+
+    prove identical(one, other)
   }
 }

@@ -22,9 +22,10 @@ test "a node with very many neighbors keeps them all" (seed: u64) {
   size = 40_000
   var rng = random.new(seed)
   neighbors = List.filled_by(2_000, _ => 1 + rng.below(size - 1))
-  graph = Graph(size, neighbors.map(node => (0, node)) + neighbors.map(node => (node, 0)))
-  expect graph.rows[0].is_large()
-  expect graph.rows[0].list().map(node => Int(node)) == Set.of(neighbors).keys().sorted()
+  pairs = neighbors.map(node => (0, node)) + neighbors.map(node => (node, 0))
+  graph = Graph(size, pairs)
+  expect checked_rows(size, pairs)[0].is_large()
+  expect graph.neighbors(0).map(node => Int(node)) == Set.of(neighbors).keys().sorted()
   expect neighbors.all(node => graph.has_edge(node, 0))
 }
 

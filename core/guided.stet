@@ -123,26 +123,7 @@ fn Search.order_so_far(self, graph: Graph) -> Order {
   proved require @matches(graph) and are_edges(graph, @trail.arcs)
   claim every a: Int, b: Int { result.points(a, b) == has_arc(@trail.arcs, a, b) }
 
-  var later = List<NodeSet>()
-  for from, row in graph.neighbors() {
-    invariant later.size == from
-    invariant every a: Int, b: Int { row_has(later, a, b) == (a < from and @trail.points(a, b)) }
-
-    var taken = NodeSet()
-    targets = row.outside(@unused_from[from])
-    for at, to in targets {
-      invariant every b: Int {
-        taken.holds(b) == any i in 0..at { targets[i] == b }
-      }
-
-      taken.add(to)
-    }
-
-    prove every b: Int { taken.holds(b) == @trail.points(from, b) }
-    later.push(taken)
-  }
-
-  Order { later }
+  Order { later: graph.arcs().without(@unused_from) }
 }
 
 // Guesses at each edge that's still undirected, with the largest differences in size first. What a
@@ -196,10 +177,10 @@ fn Search.choose_the_rest(
   var choices = List<Arc>()
   proof starts_choosing(graph, known, @trail.arcs)
   proof starts_ranking(graph, known, none, @trail.arcs)
-  for from, row in graph.neighbors() {
+  for from in 0..graph.node_count() {
     invariant directs_up_to(graph, @trail.arcs, from, 0)
 
-    targets = row.list()
+    targets = graph.neighbors(from)
     for at, to in targets {
       invariant @matches(graph) and has_chosen(graph, known, choices, @trail.arcs)
       invariant follow_guide(choices, guide)
@@ -270,8 +251,8 @@ fn Search.add_implied_by(edit self, graph: Graph, cause: Size) {
   arc = @trail.arcs[cause]
   prove @trail.points(arc.from, arc.to) and graph.joins(arc.from, arc.to)
 
-  @unused_from[arc.from].compact()
-  targets = @unused_from[arc.from].outside(@unused_from[arc.to])
+  @unused_from.compact(arc.from)
+  targets = @unused_from.targets_outside(arc.from, @unused_from, arc.to)
   for at, to in targets {
     invariant @matches(graph) and @trail.extends(before)
     invariant every a: Int, b: Int {
@@ -288,8 +269,8 @@ fn Search.add_implied_by(edit self, graph: Graph, cause: Size) {
       == (before.points(a, b) or a == arc.from and is_next(graph, before.arcs, arc, a, b))
   }
 
-  @unused_into[arc.to].compact()
-  sources = @unused_into[arc.to].outside(@unused_into[arc.from])
+  @unused_into.compact(arc.to)
+  sources = @unused_into.targets_outside(arc.to, @unused_into, arc.from)
   for at, from in sources {
     invariant @matches(graph) and @trail.extends(before)
     invariant every a: Int, b: Int {

@@ -28,6 +28,28 @@ pub fn NodeSet.new() -> NodeSet {
   NodeSet { blocks: [] }
 }
 
+// It's quickest if the nodes are in rising order.
+pub fn NodeSet.of(nodes: [Size]) -> NodeSet {
+  proved require every node in nodes { node < node_limit }
+  claim every node: Int {
+    result.holds(node) == any each in nodes { each == node }
+  }
+
+  claim result.is_compact()
+
+  var set = NodeSet()
+  for at, node in nodes {
+    invariant set.is_compact()
+    invariant every other: Int {
+      set.holds(other) == any i in 0..at { nodes[i] == other }
+    }
+
+    set.add(node)
+  }
+
+  set
+}
+
 pub fn NodeSet.has(self, node: Size) -> Bool {
   claim result == @holds(node)
 

@@ -7,24 +7,24 @@
 
 part guided, clash, proofs/implied, proofs/paths, proofs/certainty, proofs/ranking, proofs/listing
 
+import ./arc_set { ArcSet }
 import ./graph {
   Arc, Graph, agree_above, are_edges, can_avoid_guessing_down, can_be_kept, can_be_oriented,
   can_guess_by, can_point, clash_rules_out_orders, clashes, comes_first, contradicts, fits,
   ranked_guesses, guesses_by, has_arc, has_size_for_each, have_same_arcs, is_chain_from_known,
   is_earlier_edge, is_forced, is_guess, is_larger, is_order, is_ranked, is_sorted_by_edge,
   is_preferred_by, is_smaller, is_sorted_without_repeats, is_transitive_orientation, keeps, meets,
-  never_guesses_down, ranks_before, row_has, rules_out_arcs,
+  never_guesses_down, ranks_before, rules_out_arcs,
 }
-import ./node_set { NodeSet }
 import ./partial {
   adds_choice, has_all_forced, is_at_or_before, is_consistent, is_implied, is_open, leads_to, spans,
 }
 import ./trail as trails { Trail }
 
 // A direction for each edge of a graph, such that two steps always imply a direct edge.
-pub type Order { later: List<NodeSet> }
+pub type Order { later: ArcSet }
   claim every a: Int, b: Int {
-    if @points(a, b) { b < @later.size }
+    if @points(a, b) { b < @later.node_count() }
   }
 
 pub type Orientation = transitive(Order) | contradiction(List<Arc>)
@@ -33,7 +33,7 @@ pub type Orientation = transitive(Order) | contradiction(List<Arc>)
 pub fn Order.precedes(self, a: Int, b: Int) -> Bool {
   claim result == @points(a, b)
 
-  0 <= a < @later.size and 0 <= b < @later.size and @later[a].has(b)
+  0 <= a < @later.node_count() and 0 <= b < @later.node_count() and @later.has(a, b)
 }
 
 // Returns each edge once, with its direction, sorted by `from` and then by `to`.
@@ -42,12 +42,12 @@ pub fn Order.arcs(self) -> List<Arc> {
   claim is_sorted_without_repeats(result)
 
   var arcs = List<Arc>()
-  for from, row in @later {
+  for from in 0..@later.node_count() {
     invariant every arc: Arc {
       arcs.has(arc) == (arc.from < from and @points(arc.from, arc.to))
     }
 
-    targets = row.list()
+    targets = @later.targets(from)
     for at, to in targets {
       invariant every arc: Arc {
         arcs.has(arc)
@@ -71,8 +71,8 @@ pub fn orient(graph: Graph) -> Orientation {
   claim if result is :contradiction(chain) { contradicts(graph, chain) }
 
   var search = Search(graph)
-  for from, row in graph.neighbors() {
-    targets = row.list()
+  for from in 0..graph.node_count() {
+    targets = graph.neighbors(from)
     for at, to in targets {
       invariant search.is_at_rest(graph) and search.trail.has_reached(graph, from)
       invariant every i in 0..at { search.trail.directs(from, targets[i]) }
@@ -94,19 +94,18 @@ pub fn orient(graph: Graph) -> Orientation {
   :transitive(Order { later: take search.unused_into })
 }
 
-// An arc from a to b that hasn't been taken is b in `unused_from[a]`, and a in `unused_into[b]`.
+// An arc from a to b that hasn't been taken is in `unused_from`, and its reverse in `unused_into`.
 // These shrink as the search goes, so a node with many edges isn't scanned again for each of them.
-type Search { trail: Trail, unused_from: List<NodeSet>, unused_into: List<NodeSet> }
+type Search { trail: Trail, unused_from: ArcSet, unused_into: ArcSet }
 
 fn Search.new(graph: Graph) -> Search {
-  rows = graph.neighbors()
-  Search { trail: Trail(), unused_from: rows, unused_into: rows }
+  Search { trail: Trail(), unused_from: graph.arcs(), unused_into: graph.arcs() }
 }
 
 fn Search.has_taken(self, arc: Arc) -> Bool {
-  require 0 <= arc.from < @unused_from.size, 0 <= arc.to < @unused_from.size
+  require 0 <= arc.from < @unused_from.node_count(), 0 <= arc.to < @unused_from.node_count()
 
-  not @unused_from[arc.from].has(arc.to)
+  not @unused_from.has(arc.from, arc.to)
 }
 
 fn Search.add(edit self, graph: Graph, arc: Arc, cause: Size) {
@@ -119,8 +118,8 @@ fn Search.add(edit self, graph: Graph, arc: Arc, cause: Size) {
   }
 
   @trail.push(arc, cause)
-  @unused_from[arc.from].remove(arc.to)
-  @unused_into[arc.to].remove(arc.from)
+  @unused_from.remove(arc.from, arc.to)
+  @unused_into.remove(arc.to, arc.from)
 }
 
 // Takes an arc and all that it forces, breadth first. Returns a contradiction if there is one.
@@ -174,13 +173,12 @@ fn Search.add_forced_by(edit self, graph: Graph, cause: Size) {
     if is_forced(graph, before.arcs[cause], forced) { @trail.points(forced.from, forced.to) }
   }
 
-  rows = graph.neighbors()
   arc = @trail.arcs[cause]
   prove @trail.points(arc.from, arc.to)
 
   // Without compacting, each scan of a busy node would pass over all that it had ever held.
-  @unused_from[arc.from].compact()
-  targets = @unused_from[arc.from].outside(rows[arc.to])
+  @unused_from.compact(arc.from)
+  targets = @unused_from.targets_outside(arc.from, graph.arcs(), arc.to)
   for at, to in targets {
     invariant @matches(graph) and @trail.is_justified(graph) and @trail.adds_to(before, cause)
     invariant every i in 0..targets.size { @trail.points(arc.from, targets[i]) == (i < at) }
@@ -194,8 +192,8 @@ fn Search.add_forced_by(edit self, graph: Graph, cause: Size) {
     if is_forced(graph, arc, Arc { ..arc, to }) { middle.points(arc.from, to) }
   }
 
-  @unused_into[arc.to].compact()
-  sources = @unused_into[arc.to].outside(rows[arc.from])
+  @unused_into.compact(arc.to)
+  sources = @unused_into.targets_outside(arc.to, graph.arcs(), arc.from)
   for at, from in sources {
     invariant @matches(graph) and @trail.is_justified(graph) and @trail.adds_to(before, cause)
     invariant every i in 0..sources.size { @trail.points(sources[i], arc.to) == (i < at) }
@@ -207,7 +205,7 @@ fn Search.add_forced_by(edit self, graph: Graph, cause: Size) {
 
 // The claims are written in these terms.
 
-pub spec fn Order.points(self, a: Int, b: Int) -> Bool { row_has(@later, a, b) }
+pub spec fn Order.points(self, a: Int, b: Int) -> Bool { @later.holds(a, b) }
 
 pub spec fn Order.orients(self, graph: Graph) -> Bool {
   is_transitive_orientation(graph, (a, b) => @points(a, b))
@@ -221,13 +219,13 @@ pub spec fn Order.is_first_for(self, graph: Graph) -> Bool {
 // The sets of unused arcs agree with the trail, which has no arc twice.
 spec fn Search.matches(self, graph: Graph) -> Bool {
   @trail.arcs.all_distinct(arc => arc)
-    and @unused_from.size == graph.node_count()
-    and @unused_into.size == graph.node_count()
+    and @unused_from.is_laid_out_like(graph.arcs())
+    and @unused_into.is_laid_out_like(graph.arcs())
     and (every a: Int, b: Int {
-      row_has(@unused_from, a, b) == (graph.joins(a, b) and not @trail.points(a, b))
+      @unused_from.holds(a, b) == (graph.joins(a, b) and not @trail.points(a, b))
     })
     and every a: Int, b: Int {
-      row_has(@unused_into, b, a) == (graph.joins(a, b) and not @trail.points(a, b))
+      @unused_into.holds(b, a) == (graph.joins(a, b) and not @trail.points(a, b))
     }
 }
 

@@ -36,13 +36,13 @@ fn guesses_by_edge(graph: Graph, sizes: [Int]) -> List<Arc> {
   claim is_sorted_by_edge(result)
 
   var guesses = List<Arc>()
-  for low, row in graph.neighbors() {
+  for low in 0..graph.node_count() {
     invariant is_sorted_by_edge(guesses)
     invariant every arc: Arc {
       guesses.has(arc) == (is_guess(graph, sizes, arc) and min(arc.from, arc.to) < low)
     }
 
-    targets = row.list()
+    targets = graph.neighbors(low)
     for at, high in targets {
       invariant is_sorted_by_edge(guesses)
       invariant every arc: Arc {

@@ -1,0 +1,94 @@
+// A set of arcs, kept as a row of targets for each node.
+
+import ./node_set { NodeSet, is_rising }
+
+pub type ArcSet { rows: List<NodeSet> }
+
+// Has an arc from each node to each member of its row.
+pub fn ArcSet.new(take rows: List<NodeSet>) -> ArcSet {
+  claim result.node_count() == rows.size
+  claim every a: Int, b: Int { result.holds(a, b) == row_has(rows, a, b) }
+
+  ArcSet { rows }
+}
+
+pub fn ArcSet.node_count(self) -> Size { @rows.size }
+
+pub fn ArcSet.has(self, from: Size, to: Size) -> Bool {
+  require from < @node_count()
+  claim result == @holds(from, to)
+
+  @rows[from].has(to)
+}
+
+pub fn ArcSet.remove(edit self, from: Size, to: Size) {
+  require from < @node_count()
+  claim @is_laid_out_like(old self)
+  claim every a: Int, b: Int {
+    @holds(a, b) == ((old self).holds(a, b) and not (a == from and b == to))
+  }
+
+  @rows[from].remove(to)
+}
+
+// Drops what `remove` has left in a row, so that scanning it is quicker.
+pub fn ArcSet.compact(edit self, from: Size) {
+  require from < @node_count()
+  claim @is_laid_out_like(old self)
+  claim every a: Int, b: Int { @holds(a, b) == (old self).holds(a, b) }
+
+  @rows[from].compact()
+}
+
+// Returns the nodes that one has an arc to, in rising order.
+pub fn ArcSet.targets(self, from: Size) -> List<Size> {
+  require from < @node_count()
+  claim every to: Size { result.has(to) == @holds(from, to) }
+  claim is_rising(result)
+
+  @rows[from].list()
+}
+
+// Returns a node's targets that another node doesn't have in the other set, in rising order.
+pub fn ArcSet.targets_outside(self, from: Size, other: ArcSet, other_from: Size) -> List<Size> {
+  proved require @is_laid_out_like(other) and from < @node_count() and other_from < @node_count()
+  claim every to: Size {
+    result.has(to) == (@holds(from, to) and not other.holds(other_from, to))
+  }
+
+  claim is_rising(result)
+
+  @rows[from].outside(other.rows[other_from])
+}
+
+// Returns the arcs that the other set doesn't have.
+pub fn ArcSet.without(self, other: ArcSet) -> ArcSet {
+  proved require @is_laid_out_like(other)
+  claim result.is_laid_out_like(self)
+  claim every a: Int, b: Int {
+    result.holds(a, b) == (@holds(a, b) and not other.holds(a, b))
+  }
+
+  var rows = List<NodeSet>()
+  for from, row in @rows {
+    invariant rows.size == from
+    invariant every a: Int, b: Int {
+      row_has(rows, a, b) == (a < from and row_has(@rows, a, b) and not row_has(other.rows, a, b))
+    }
+
+    rows.push(NodeSet.of(row.outside(other.rows[from])))
+  }
+
+  ArcSet { rows }
+}
+
+// The claims are written in these terms.
+
+pub spec fn ArcSet.holds(self, from: Int, to: Int) -> Bool { row_has(@rows, from, to) }
+
+// The two sets' rows can be compared block by block.
+pub spec fn ArcSet.is_laid_out_like(self, other: ArcSet) -> Bool { @rows.size == other.rows.size }
+
+pub spec fn row_has(rows: [NodeSet], a: Int, b: Int) -> Bool {
+  0 <= a < rows.size and rows[a].holds(b)
+}
