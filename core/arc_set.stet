@@ -1,15 +1,30 @@
 // A set of arcs, kept as a row of targets for each node.
 
 import ./node_set { NodeSet, is_rising }
+import ./numbering { Numbering, has_only_nodes }
 
-pub type ArcSet { rows: List<NodeSet> }
+// The rows go by node number, but their members are the targets' places.
+pub type ArcSet { numbering: Numbering, rows: List<NodeSet> }
 
 // Has an arc from each node to each member of its row.
 pub fn ArcSet.new(take rows: List<NodeSet>) -> ArcSet {
+  proved require has_only_nodes(rows)
   claim result.node_count() == rows.size
   claim every a: Int, b: Int { result.holds(a, b) == row_has(rows, a, b) }
 
-  ArcSet { rows }
+  numbering = Numbering(rows)
+  if numbering.moves_nothing() { return ArcSet { numbering, rows } }
+  for from in 0..rows.size {
+    invariant rows.size == (old rows).size
+    invariant every a in from..rows.size { identical(rows[a], (old rows)[a]) }
+    invariant every a in 0..from {
+      every b: Int { rows[a].holds(numbering.place(b)) == (old rows)[a].holds(b) }
+    }
+
+    rows[from] = numbering.places_of(rows[from])
+  }
+
+  ArcSet { numbering, rows }
 }
 
 pub fn ArcSet.node_count(self) -> Size { @rows.size }
@@ -18,7 +33,7 @@ pub fn ArcSet.has(self, from: Size, to: Size) -> Bool {
   require from < @node_count()
   claim result == @holds(from, to)
 
-  @rows[from].has(to)
+  @rows[from].has(@numbering.place_of(to))
 }
 
 pub fn ArcSet.remove(edit self, from: Size, to: Size) {
@@ -28,7 +43,7 @@ pub fn ArcSet.remove(edit self, from: Size, to: Size) {
     @holds(a, b) == ((old self).holds(a, b) and not (a == from and b == to))
   }
 
-  @rows[from].remove(to)
+  @rows[from].remove(@numbering.place_of(to))
 }
 
 // Drops what `remove` has left in a row, so that scanning it is quicker.
@@ -46,7 +61,7 @@ pub fn ArcSet.targets(self, from: Size) -> List<Size> {
   claim every to: Size { result.has(to) == @holds(from, to) }
   claim is_rising(result)
 
-  @rows[from].list()
+  @numbering.nodes_at(@rows[from].list())
 }
 
 // Returns a node's targets that another node doesn't have in the other set, in rising order.
@@ -58,7 +73,7 @@ pub fn ArcSet.targets_outside(self, from: Size, other: ArcSet, other_from: Size)
 
   claim is_rising(result)
 
-  @rows[from].outside(other.rows[other_from])
+  @numbering.nodes_at(@rows[from].outside(other.rows[other_from]))
 }
 
 // Returns the arcs that the other set doesn't have.
@@ -79,15 +94,21 @@ pub fn ArcSet.without(self, other: ArcSet) -> ArcSet {
     rows.push(NodeSet.of(row.outside(other.rows[from])))
   }
 
-  ArcSet { rows }
+  ArcSet { numbering: @numbering, rows }
 }
 
 // The claims are written in these terms.
 
-pub spec fn ArcSet.holds(self, from: Int, to: Int) -> Bool { row_has(@rows, from, to) }
+pub spec fn ArcSet.holds(self, from: Int, to: Int) -> Bool {
+  opaque
+
+  row_has(@rows, from, @numbering.place(to))
+}
 
 // The two sets' rows can be compared block by block.
-pub spec fn ArcSet.is_laid_out_like(self, other: ArcSet) -> Bool { @rows.size == other.rows.size }
+pub spec fn ArcSet.is_laid_out_like(self, other: ArcSet) -> Bool {
+  @rows.size == other.rows.size and identical(@numbering, other.numbering)
+}
 
 pub spec fn row_has(rows: [NodeSet], a: Int, b: Int) -> Bool {
   0 <= a < rows.size and rows[a].holds(b)

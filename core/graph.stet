@@ -8,7 +8,7 @@ import ./node_set { NodeSet, same_members_are_identical }
 // `edges` has each one both ways.
 pub type Graph { edges: ArcSet }
   claim every a: Int, b: Int {
-    if @joins(a, b) { a != b and @joins(b, a) }
+    if @joins(a, b) { is_good_pair(@node_count(), (a, b)) and @joins(b, a) }
   }
 
 // Says what's wrong with a pair. `pair` is its position in the list that was given.

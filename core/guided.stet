@@ -199,6 +199,8 @@ fn Search.choose_the_rest(
       if @has_taken(arc) or @has_taken(arc.reversed()) { continue }
       spec taken = @trail.arcs
       choice = if guide is some(order) and order.precedes(to, from) { arc.reversed() } else { arc }
+      prove is_open(graph, taken, choice) and is_next_edge(graph, taken, choice)
+      prove follow_guide([choice], guide)
       @add_with_implied(graph, choice)
       proof keeps_choosing(graph, known, choices, taken, choice, @trail.arcs)
       proof if guide is none {
@@ -297,6 +299,8 @@ pub spec fn is_answer(
   order: Order,
   certainty: Certainty,
 ) -> Bool {
+  opaque
+
   order.orients(graph)
     and order.is_first_keeping(graph, known, sizes)
     and order.follows_sizes_if_possible(graph, known, sizes)

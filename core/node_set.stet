@@ -95,6 +95,10 @@ pub fn NodeSet.compact(edit self) {
 // Whether it's slow to insert or remove a block, which moves all the blocks after it.
 pub fn NodeSet.is_large(self) -> Bool { @blocks.size > most_blocks_to_move }
 
+pub fn NodeSet.count(self) -> Int { @blocks.sum(block => block.bits.count_ones()) }
+
+pub fn NodeSet.block_count(self) -> Size { @blocks.size }
+
 // Returns the members in rising order.
 pub fn NodeSet.list(self) -> List<Size> {
   claim every node: Size { result.has(node) == @holds(node) }
@@ -165,6 +169,7 @@ fn NodeSet.slot_of(self, number: Size) -> Size {
   // There's no need to search if the set has every block before this one, or every one after it.
   if @is_at(number, number) { return number }
   last = @blocks.last() else return 0
+  if number > last.number { return @blocks.size }
   from_end = @blocks.size - 1 - (last.number - number)
   if 0 <= from_end < @blocks.size and @is_at(from_end, number) { return from_end }
   @blocks.partition_point(block => block.number < number)
