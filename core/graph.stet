@@ -57,7 +57,11 @@ fn checked_rows(node_count: Size, pairs: [(Int, Int)]) -> List<NodeSet> fails Ba
     }
   }
 
-  var builder = Builder { rows: List.filled(node_count, NodeSet()), waiting: [] }
+  var builder = Builder {
+    rows: List.filled(node_count, NodeSet()),
+    waiting: List.filled(node_count, List<Size>()),
+  }
+
   for at, (a, b) in pairs {
     invariant every x: Int, y: Int {
       builder.has(x, y) == (pairs[..at].has((x, y)) or pairs[..at].has((y, x)))
@@ -74,9 +78,8 @@ fn checked_rows(node_count: Size, pairs: [(Int, Int)]) -> List<NodeSet> fails Ba
 }
 
 // Adding to a large row at random places would take quadratic time. So once a row is large, its
-// other neighbors wait, and are added in rising order. Each then moves only the blocks that the row
-// had before.
-type Builder { rows: List<NodeSet>, waiting: List<Arc> }
+// other neighbors wait, and it's made again at the end, in rising order.
+type Builder { rows: List<NodeSet>, waiting: List<List<Size>> }
 
 fn Builder.add(edit self, from: Size, to: Size) {
   proved require @is_valid() and from < @rows.size and to < @rows.size
@@ -85,7 +88,7 @@ fn Builder.add(edit self, from: Size, to: Size) {
     @has(a, b) == ((old self).has(a, b) or a == from and b == to)
   }
 
-  if @rows[from].is_large() { @waiting.push(Arc { from, to }) } else { @rows[from].add(to) }
+  if @rows[from].is_large() { @waiting[from].push(to) } else { @rows[from].add(to) }
 }
 
 fn Builder.finish(take self) -> List<NodeSet> {
@@ -94,25 +97,33 @@ fn Builder.finish(take self) -> List<NodeSet> {
   claim every a: Int, b: Int { row_has(result, a, b) == @has(a, b) }
 
   var rows = take @rows, waiting = take @waiting
-  waiting.sort_by_int(arc => arc.to)
-  for at, arc in waiting {
+  for from, late in waiting {
+    invariant rows.size == waiting.size and are_compact(rows)
     invariant every a: Int, b: Int {
-      row_has(rows, a, b) == (row_has(old @rows, a, b) or waiting[..at].has(Arc { from: a, to: b }))
+      row_has(rows, a, b) == (row_has(old @rows, a, b) or a < from and is_waiting(waiting, a, b))
     }
 
-    rows[arc.from].add(arc.to)
+    if late.is_empty() { continue }
+    var members = rows[from].list() + late
+    members.sort()
+    rows[from] = NodeSet.of(members)
   }
 
   rows
 }
 
+spec fn is_waiting(waiting: [List<Size>], from: Int, to: Int) -> Bool {
+  0 <= from < waiting.size and any node in waiting[from] { node == to }
+}
+
 spec fn Builder.has(self, from: Int, to: Int) -> Bool {
-  row_has(@rows, from, to) or @waiting.has(Arc { from, to })
+  row_has(@rows, from, to) or is_waiting(@waiting, from, to)
 }
 
 spec fn Builder.is_valid(self) -> Bool {
-  are_compact(@rows)
-    and every arc in @waiting { 0 <= arc.from < @rows.size and 0 <= arc.to < @rows.size }
+  are_compact(@rows) and @waiting.size == @rows.size and every late in @waiting {
+    every node in late { node < @rows.size }
+  }
 }
 
 pub fn Graph.node_count(self) -> Size { @edges.node_count() }

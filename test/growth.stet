@@ -3,7 +3,7 @@
 // the result. The counts include making the pairs and the Graph.
 //
 // It also checks that graphs with many triangles cost about the same wherever their nodes fall in
-// the numbering.
+// the numbering, even if they're scattered singly among many others.
 
 import exec
 import hiddenorder { Arc, Graph }
@@ -307,6 +307,6 @@ fn main() -> u8 {
     results.push(ignores_gaps("marks_guesses_with_gaps", shape))
   }
 
-  for crowd in Crowd.all { results.push(ignores_scattering(crowd)) }
+  results.append(tasks.map(Crowd.all, max_tasks: 3, crowd => ignores_scattering(crowd)))
   if results.has(false) { 1 } else { 0 }
 }

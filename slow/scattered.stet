@@ -1,10 +1,10 @@
 // Of 192,000 nodes, 3,000 are all paired with each other. This checks that scattering their numbers
 // makes no call for an order over five times as slow, with or without the time to make the Graph.
-// It counts CPU time, so that other scripts can run beside it.
+// It counts CPU time. Build it with `stet build`, since it takes two minutes without optimizing.
 
 import hiddenorder { Graph, Order }
 import unix { Process }
-import ./shapes { Layout }
+import ../test/shapes { Layout }
 
 const node_count = 192_000
 const paired_count = 3_000
