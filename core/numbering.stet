@@ -62,19 +62,21 @@ pub fn Numbering.places_of(self, set: NodeSet) -> NodeSet {
   NodeSet.of(places)
 }
 
-// Whether scanning the thin rows would cost more than moving everything. A search compares the rows
-// at the two ends of each edge, which takes about as long as the shorter one has blocks.
+// Whether scanning the thin rows would cost more than moving everything. A search scans a row about
+// once for each of its edges that's in a triangle. One neighbor gives a rough count of those.
 fn is_scattered(rows: [NodeSet]) -> Bool {
   proved require has_only_nodes(rows)
 
-  thin_blocks = rows.map(row => if is_thin(row) { row.block_count() } else { 0 })
+  are_thin = rows.map(row => is_thin(row))
   var budget = blocks_per_move * rows.sum(row => 1 + i128(row.count()))
   for node, row in rows {
-    if thin_blocks[node] == 0 { continue }
-    for other in row.list() {
-      budget -= min(thin_blocks[node], thin_blocks[other])
-      if budget < 0 { return true }
-    }
+    if not are_thin[node] { continue }
+    neighbors = row.list().filter(neighbor => are_thin[neighbor])
+    if neighbors.is_empty() { continue }
+    other = rows[neighbors[neighbors.size / 2]]
+    triangles = neighbors.count(neighbor => other.has(neighbor))
+    budget -= i128(triangles) * min(row.block_count(), other.block_count())
+    if budget < 0 { return true }
   }
 
   false

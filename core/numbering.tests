@@ -21,3 +21,14 @@ test "nodes that are paired with each other get places side by side" {
 test "nothing moves if the rows are short anyway" {
   expect Numbering(two_rankings(each(0, 1, 8))).moves_nothing()
 }
+
+test "nothing moves if there are no triangles" {
+  // Each of the nodes 0, 64, 128 and so on is paired with each of 1, 65, 129 and so on.
+  rows = List.filled_by(64 * 128, node => {
+    NodeSet.of(
+      List.filled_by(if node % 64 < 2 { 128 } else { 0 }, i => Size(64 * i + 1 - node % 64))
+    )
+  })
+
+  expect Numbering(rows).moves_nothing()
+}
