@@ -55,6 +55,13 @@ pub fn ArcSet.compact(edit self, from: Size) {
   @rows[from].compact()
 }
 
+// Starts loading two nodes' rows. Finding a row waits for memory too, so `later` only gets that
+// far.
+pub fn ArcSet.prefetch(self, soon: Int, later: Int) {
+  if @rows.get(soon) is some(row) { row.prefetch() }
+  @rows.prefetch(later)
+}
+
 // Returns the nodes that one has an arc to, in rising order.
 pub fn ArcSet.targets(self, from: Size) -> List<Size> {
   require from < @node_count()

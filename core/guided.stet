@@ -6,6 +6,8 @@
 
 part of orientation
 
+const guesses_ahead = 8
+
 pub type GuidedOrientation =
   | transitive(order: Order, certainty: Certainty)
   | contradiction(chain: List<Arc>)
@@ -142,6 +144,7 @@ fn Search.order_by_size(take self, graph: Graph, sizes: [Int], known: ProofOnly<
     invariant went_by_rank(graph, known, sizes, @trail.arcs)
     invariant directs_each(@trail.arcs, guesses[..at])
 
+    @prefetch(guesses[at..])
     prove graph.joins(guess.from, guess.to)
     if @has_taken(guess) or @has_taken(guess.reversed()) { continue }
     spec taken = @trail.arcs
@@ -155,6 +158,18 @@ fn Search.order_by_size(take self, graph: Graph, sizes: [Int], known: ProofOnly<
   order = Order { later: take @unused_into }
   prove is_ranked_order(graph, known, sizes, order, all)
   order
+}
+
+// The ranking jumps all over the graph, so in a large one most of the time would go on waiting for
+// memory. This starts loading the rows of guesses that are a little way ahead.
+fn Search.prefetch(self, coming: [Arc]) {
+  if coming.size <= 2 * guesses_ahead { return }
+  soon = coming[guesses_ahead]
+  later = coming[2 * guesses_ahead]
+  @unused_from.prefetch(soon.from, later.from)
+  @unused_from.prefetch(soon.to, later.to)
+  @unused_into.prefetch(soon.from, later.from)
+  @unused_into.prefetch(soon.to, later.to)
 }
 
 // Directs each edge that's still undirected, by node number, and returns those choices. Each points

@@ -95,6 +95,8 @@ pub fn NodeSet.compact(edit self) {
 // Whether it's slow to insert or remove a block, which moves all the blocks after it.
 pub fn NodeSet.is_large(self) -> Bool { @blocks.size > most_blocks_to_move }
 
+pub fn NodeSet.prefetch(self) { @blocks.prefetch(0) }
+
 pub fn NodeSet.count(self) -> Int { @blocks.sum(block => block.bits.count_ones()) }
 
 pub fn NodeSet.block_count(self) -> Size { @blocks.size }
