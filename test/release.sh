@@ -52,3 +52,10 @@ echo '}' >> src/main.stet
 
 stet release
 out/main | diff "$work/expected" -
+
+# Stet saves a proof that took a long search. Such a proof only just passes, so it can fail in
+# another program, whatever it did in this one. Give it a step or a lemma.
+if [ -d proofs/found ]; then
+  echo "These proofs took a long search:" proofs/found/*
+  exit 1
+fi
