@@ -169,7 +169,7 @@ The proofs say nothing about time or memory, or about which of several valid cha
 
 A program of yours that says `must not panic` or `must terminate` can't be released with this package, because Stet doesn't use a package's claims for those lines. Write `claim never panics` and `claim terminates` on your function that calls it, and Stet proves those. `must only panic explicitly` works too.
 
-For now, `stet release` fails for any program that calls `orient_with`, `find_orderings_with` or the two calls with sizes, since it can't repeat their proofs there. `stet run` and `stet build` work. See bug 1 in REVIEWS.md.
+Your `stet release` or `stet prove` repeats the proofs that your calls rely on. From an empty cache that takes under a minute on four cores, and needs no step beforehand.
 
 ## What's only tested
 - That the four steps in "Which answer you get" arrive at the order and the lists that are proved. A model follows them for every graph of up to six nodes, and for random ones of up to 140. With known directions or sizes, it follows them just for the random ones.
@@ -177,6 +177,7 @@ For now, `stet release` fails for any program that calls `orient_with`, `find_or
 - That looking up free choices ends on the true order, which is tried on 200 trees of 50 folders. Also that adding them all to what you know gives the same order, with everything settled.
 - That true sizes give the true order of a tree of 3,000 folders, where each is larger than any inside it, and that one stale size doesn't turn it over. Also that sizes don't change which edge is the first to look up.
 - The answers that this page shows, and how a `BadPair`, a `BadDirection`, a `BadSizes` and an `Arc` print.
+- That a program which makes these calls can be released from an empty cache. test/release.sh releases one that makes all six, and fails if any proof needs a long search there. slow/release_each.sh does the same for each call alone.
 - How time and memory grow. test/growth.stet counts the work and the heap bytes at two sizes, on eleven shapes of graph for `Graph.new`, `orient`, `orient_with` and `orient_by_size`, and on three for the calls that find two lists. The sizes that it gives the nodes are random. It fails if either grows over 30% more than "Size" allows. Another shape could do worse, and the times in the table are only measured.
 - That the numbering makes little difference to the time for a graph with many triangles. The same script tries just one kind of renumbering: it moves whole groups of 64 nodes about in three such graphs, and allows 30% more work. Scattering those nodes singly among many others can take 100 times as long. See bug 2 in REVIEWS.md.
 

@@ -186,8 +186,7 @@ fn Search.choose_the_rest(
   claim @matches(graph)
     and fits(graph, known, @trail.arcs)
     and has_chosen(graph, known, result, @trail.arcs)
-    and follow_guide(result, guide)
-  claim if guide is none { went_by_rank(graph, known, none, @trail.arcs) }
+    and went_by_guide(graph, known, guide, result, @trail.arcs)
 
   var choices = List<Arc>()
   proof starts_choosing(graph, known, @trail.arcs)
@@ -198,8 +197,7 @@ fn Search.choose_the_rest(
     targets = graph.neighbors(from)
     for at, to in targets {
       invariant @matches(graph) and has_chosen(graph, known, choices, @trail.arcs)
-      invariant follow_guide(choices, guide)
-      invariant if guide is none { went_by_rank(graph, known, none, @trail.arcs) }
+      invariant went_by_guide(graph, known, guide, choices, @trail.arcs)
       invariant directs_up_to(
         graph,
         @trail.arcs,
@@ -213,15 +211,11 @@ fn Search.choose_the_rest(
         and @has_taken(arc.reversed()) == has_arc(@trail.arcs, to, from)
       if @has_taken(arc) or @has_taken(arc.reversed()) { continue }
       spec taken = @trail.arcs
-      choice = if guide is some(order) and order.precedes(to, from) { arc.reversed() } else { arc }
-      prove is_open(graph, taken, choice) and is_next_edge(graph, taken, choice)
-      prove follow_guide([choice], guide)
+      proof open_edge_is_next(graph, taken, arc)
+      choice = point_by(guide, arc, proof_only(graph))
       @add_with_implied(graph, choice)
       proof keeps_choosing(graph, known, choices, taken, choice, @trail.arcs)
-      proof if guide is none {
-        keeps_ranking(graph, known, none, taken, choice, @trail.arcs)
-      }
-
+      proof keeps_to_guide(graph, known, guide, choices, taken, choice, @trail.arcs)
       prove directs_up_to(graph, @trail.arcs, from, to + 1)
       choices.push(choice)
     }
@@ -229,6 +223,19 @@ fn Search.choose_the_rest(
 
   proof is_order_at_end(graph, @trail.arcs)
   choices
+}
+
+fn point_by(guide: Order?, rising: Arc, graph: ProofOnly<Graph>) -> Arc {
+  proved require rising.from < rising.to and graph.joins(rising.from, rising.to)
+  proved require if guide is some(order) { order.orients(graph) }
+  claim result == rising or result == Arc { from: rising.to, to: rising.from }
+  claim follows_guide(result, guide)
+
+  if guide is some(order) and order.precedes(rising.to, rising.from) {
+    rising.reversed()
+  } else {
+    rising
+  }
 }
 
 // Takes an arc, and all that follows from it by forcing or by two steps.
@@ -322,7 +329,9 @@ pub spec fn is_answer(
     and order.only_guesses_down_if_all_do(graph, known, sizes)
     and certainty.has_settled_arcs(graph, known)
     and order.has_free_choices(graph, known, certainty.free_choices)
-    and if sizes is none { follow_guide(certainty.free_choices, none) }
+    and if sizes is none {
+      every arc in certainty.free_choices { arc.from < arc.to }
+    }
 }
 
 pub spec fn Order.is_first_keeping(self, graph: Graph, known: [Arc], sizes: [Int]?) -> Bool {
@@ -352,12 +361,6 @@ pub spec fn Order.only_guesses_down_if_all_do(
 ) -> Bool {
   if can_avoid_guessing_down(graph, known, sizes) {
     never_guesses_down(graph, known, sizes, (a, b) => @points(a, b))
-  }
-}
-
-pub spec fn follow_guide(arcs: [Arc], guide: Order?) -> Bool {
-  every arc in arcs {
-    if guide is some(order) { order.points(arc.from, arc.to) } else { arc.from < arc.to }
   }
 }
 

@@ -51,12 +51,18 @@ pub fn Graph.is_clash(self, known: [Arc], chains: [List<Arc>]) -> Bool {
 
   if chains.size < 2 { return false }
   starts = Set.of(known)
-  for chain in chains {
+  for at, chain in chains {
+    invariant every i in 0..at { is_chain_from_known(self, known, chains[i]) }
+
     if chain.is_empty() or not starts.has(chain[0]) { return false }
     if not @has_edge(chain[0].from, chain[0].to) or not @forces_each_step(chain) { return false }
   }
 
   for at, chain in chains {
+    invariant every i in 0..at {
+      meets(chains[i], chains[if i + 1 < chains.size { i + 1 } else { 0 }])
+    }
+
     next = chains[if at + 1 < chains.size { at + 1 } else { 0 }]
     if chain[chain.size - 1].to != next[next.size - 1].from { return false }
   }

@@ -5,7 +5,14 @@
 // Unlike Golumbic's method it never removes an edge, so each step of a chain holds in the whole
 // graph.
 
-part guided, clash, proofs/implied, proofs/paths, proofs/certainty, proofs/ranking, proofs/listing
+part guided
+part clash
+part proofs/implied
+part proofs/paths
+part proofs/certainty
+part proofs/ranking
+part proofs/listing
+part proofs/ending
 
 import ./arc_set { ArcSet }
 import ./graph {
@@ -84,14 +91,11 @@ pub fn orient(graph: Graph) -> Orientation {
     }
   }
 
-  // Every edge now has one direction, and the order of the choices rules out a cycle.
-  proof trails.is_settled_at_end(search.trail, graph)
-  proof trails.is_transitive(search.trail, graph)
-  proof trails.is_first(search.trail, graph)
-  prove fits(graph, [], search.trail.arcs)
-
   // The edges that don't point into a node now all point out of it.
-  :transitive(Order { later: take search.unused_into })
+  spec ended = search
+  order = Order { later: take search.unused_into }
+  proof ends_with_first_order(graph, ended, order)
+  :transitive(order)
 }
 
 // An arc from a to b that hasn't been taken is in `unused_from`, and its reverse in `unused_into`.

@@ -83,6 +83,15 @@ spec fn directs_up_to(graph: Graph, taken: [Arc], node: Int, limit: Int) -> Bool
   }
 }
 
+// An edge to a lower node would have been directed in that node's turn.
+proof fn open_edge_is_next(graph: Graph, taken: [Arc], arc: Arc) {
+  require directs_up_to(graph, taken, arc.from, arc.to), graph.joins(arc.from, arc.to)
+  require not has_arc(taken, arc.from, arc.to), not has_arc(taken, arc.to, arc.from)
+
+  claim arc.from < arc.to and is_next_edge(graph, taken, arc)
+  claim is_next_edge(graph, taken, Arc { from: arc.to, to: arc.from })
+}
+
 proof fn is_order_at_end(graph: Graph, taken: [Arc]) {
   require is_consistent(graph, taken), directs_up_to(graph, taken, graph.node_count(), 0)
 
@@ -147,6 +156,36 @@ proof fn open_choice_is_free(graph: Graph, known: [Arc], taken: [Arc], choice: A
   }
 }
 
+// The edges before a choice all had directions, so any other new arc comes after it.
+proof fn new_arc_is_later(graph: Graph, taken: [Arc], choice: Arc, after: [Arc], arc: Arc) {
+  require is_next_edge(graph, taken, choice), is_consistent(graph, after), keeps(after, taken)
+  require after.has(choice), after.has(arc), not taken.has(arc), arc != choice
+
+  claim is_earlier(choice, arc)
+
+  // The edge doesn't point both ways.
+  prove has_arc(after, arc.from, arc.to) and not has_arc(after, arc.to, arc.from)
+}
+
+proof fn choices_stay_in_sequence(
+  graph: Graph,
+  choices: [Arc],
+  taken: [Arc],
+  choice: Arc,
+  after: [Arc],
+) {
+  require is_sorted_by_edge(choices), keeps(taken, choices), is_next_edge(graph, taken, choice)
+  require every each in choices { is_next_edge(graph, taken, each) }
+  require is_consistent(graph, after), keeps(after, taken), after.has(choice), not taken.has(choice)
+
+  claim is_sorted_by_edge(choices + [choice])
+  claim every each in choices + [choice] { is_next_edge(graph, after, each) }
+
+  prove every earlier in choices { is_earlier(earlier, choice) } by {
+    new_arc_is_later(graph, taken, earlier, after, choice)
+  }
+}
+
 proof fn keeps_choosing(
   graph: Graph,
   known: [Arc],
@@ -163,9 +202,7 @@ proof fn keeps_choosing(
   claim has_chosen(graph, known, more, after)
 
   stays_needed(graph, known, more, taken, choice, after)
-  prove every earlier in choices { is_earlier(earlier, choice) }
-
-  prove every each in more { is_next_edge(graph, after, each) }
+  choices_stay_in_sequence(graph, choices, taken, choice, after)
 
   prove every arc in after { more.has(arc) == is_free(graph, known, after, arc) } by {
     if arc == choice {
@@ -177,8 +214,7 @@ proof fn keeps_choosing(
     } else if taken.has(arc) {
       stays_fixed(graph, known, taken, after, arc)
     } else {
-      prove has_arc(after, arc.from, arc.to) and not has_arc(after, arc.to, arc.from)
-      prove is_earlier(choice, arc)
+      new_arc_is_later(graph, taken, choice, after, arc)
       later_arc_is_not_free(graph, known, more, after, arc)
     }
   }

@@ -165,14 +165,27 @@ pub spec fn adds_choice(graph: Graph, taken: [Arc], choice: Arc, after: [Arc]) -
     and every arc in after { is_implied(graph, taken, choice, arc) }
 }
 
-// Each edge of an order, and its reverse, if that's implied.
-pub spec fn all_implied(graph: Graph, order: [Arc], taken: [Arc], choice: Arc) -> [Arc] {
-  (order + order.map(arc => Arc { from: arc.to, to: arc.from })).filter(
-    arc => is_implied(graph, taken, choice, arc)
-  )
+spec fn both_ways(order: [Arc]) -> [Arc] {
+  order + order.map(arc => Arc { from: arc.to, to: arc.from })
 }
 
-pub proof fn choice_can_be_added(graph: Graph, order: [Arc], taken: [Arc], choice: Arc) {
+proof fn has_each_edge_both_ways(graph: Graph, order: [Arc], arc: Arc) {
+  require is_order(graph, order), graph.joins(arc.from, arc.to)
+
+  claim both_ways(order).has(arc)
+
+  if order.find(Arc { from: arc.to, to: arc.from }) is some(at) {
+    // Its reverse is in the order, so it's in the second half.
+    prove both_ways(order)[order.size + at] == arc
+  }
+}
+
+// Each edge of an order, and its reverse, if that's implied.
+spec fn all_implied(graph: Graph, order: [Arc], taken: [Arc], choice: Arc) -> [Arc] {
+  both_ways(order).filter(arc => is_implied(graph, taken, choice, arc))
+}
+
+proof fn choice_can_be_added(graph: Graph, order: [Arc], taken: [Arc], choice: Arc) {
   spec after = all_implied(graph, order, taken, choice)
 
   require is_order(graph, order), is_open(graph, taken, choice)
@@ -180,7 +193,10 @@ pub proof fn choice_can_be_added(graph: Graph, order: [Arc], taken: [Arc], choic
   claim adds_choice(graph, taken, choice, after)
 
   prove every arc: Arc { after.has(arc) == is_implied(graph, taken, choice, arc) } by {
-    if is_implied(graph, taken, choice, arc) { implied_arc_is_closed(graph, taken, choice, arc) }
+    if is_implied(graph, taken, choice, arc) {
+      implied_arc_is_closed(graph, taken, choice, arc)
+      has_each_edge_both_ways(graph, order, arc)
+    }
   }
 
   prove every arc in after {
@@ -200,6 +216,35 @@ pub proof fn choice_can_be_added(graph: Graph, order: [Arc], taken: [Arc], choic
   choice_is_implied(graph, taken, choice)
 }
 
+// Turning each arc of an order the way that it's been taken lists just the taken arcs.
+proof fn is_kept_if_complete(graph: Graph, order: List<Arc>, taken: [Arc]) {
+  spec arcs =
+    order.map(arc => if taken.has(arc) { arc } else { Arc { from: arc.to, to: arc.from } })
+
+  require order.size <= 1 << 48, is_order(graph, order), is_consistent(graph, taken)
+  require every arc in order { taken.has(arc) or has_arc(taken, arc.to, arc.from) }
+
+  claim can_be_kept(graph, taken)
+
+  prove keeps(taken, arcs)
+  prove every arc in taken { arcs.has(arc) } by {
+    prove has_arc(taken, arc.from, arc.to) and not has_arc(taken, arc.to, arc.from)
+    if order.find_where(each => each == arc or each.from == arc.to and each.to == arc.from)
+        is some(at) {
+      prove arcs[at] == arc
+    }
+  }
+
+  prove every a: Int, b: Int { has_arc(arcs, a, b) == has_arc(taken, a, b) }
+  prove every a: Int, b: Int {
+    if graph.joins(a, b) { has_arc(taken, a, b) or has_arc(taken, b, a) }
+  } by {
+    prove has_arc(order, a, b) or has_arc(order, b, a)
+  }
+
+  prove fits(graph, taken, arcs)
+}
+
 // The first `done` edges of some order have been directed.
 proof fn completes_from(graph: Graph, order: List<Arc>, taken: [Arc], done: Int) {
   require order.size <= 1 << 48
@@ -213,15 +258,13 @@ proof fn completes_from(graph: Graph, order: List<Arc>, taken: [Arc], done: Int)
   claim can_be_kept(graph, taken)
 
   if done == order.size {
-    spec arcs =
-      order.map(arc => if taken.has(arc) { arc } else { Arc { from: arc.to, to: arc.from } })
-    prove every arc: Arc { arcs.has(arc) == taken.has(arc) }
-    prove fits(graph, taken, arcs)
+    is_kept_if_complete(graph, order, taken)
   } else if taken.has(order[done]) or has_arc(taken, order[done].to, order[done].from) {
     completes_from(graph, order, taken, done + 1)
   } else {
     choice_can_be_added(graph, order, taken, order[done])
     completes_from(graph, order, all_implied(graph, order, taken, order[done]), done + 1)
+    fewer_can_be_kept(graph, taken, all_implied(graph, order, taken, order[done]), order[done])
   }
 }
 
@@ -247,6 +290,20 @@ pub proof fn open_choice_can_be_kept(graph: Graph, taken: [Arc], choice: Arc) {
   } by {
     choice_can_be_added(graph, order, taken, choice)
     can_be_completed(graph, all_implied(graph, order, taken, choice))
+    fewer_can_be_kept(graph, taken, all_implied(graph, order, taken, choice), choice)
+  }
+}
+
+// An order that keeps more directions keeps these too, and has each of the others.
+proof fn fewer_can_be_kept(graph: Graph, taken: [Arc], more: [Arc], arc: Arc) {
+  require can_be_kept(graph, more), keeps(more, taken), more.has(arc)
+
+  claim can_be_kept(graph, taken) and can_point(graph, taken, arc.from, arc.to)
+
+  prove every order: List<Arc> {
+    if fits(graph, more, order) {
+      fits(graph, taken, order) and has_arc(order, arc.from, arc.to)
+    }
   }
 }
 

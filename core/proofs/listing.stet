@@ -22,19 +22,62 @@ pub proof fn holds_for_any_listing(
   claim is_right(graph, known, sizes, answer)
   claim if can_be_kept(graph, known) { answer is :transitive(_, _) }
 
-  prove every arcs: List<Arc> { fits(graph, known, arcs) == fits(graph, sorted, arcs) }
-
   match answer {
-    :transitive(order, _) => {
-      prove every a: Int, b: Int {
-        can_point(graph, known, a, b) == can_point(graph, sorted, a, b)
-      }
-
-      prove every arc: Arc {
-        order.could_turn(graph, known, arc) == order.could_turn(graph, sorted, arc)
-      }
-    }
+    :transitive(order, certainty) =>
+      is_answer_for_both(graph, known, sorted, sizes, order, certainty)
     :contradiction(chain) => rules_out_arcs(graph, chain)
     :clash(chains) => clash_rules_out_orders(graph, known, chains)
+  }
+}
+
+// The same orders fit both lists, and each part of an answer is only about those.
+proof fn is_answer_for_both(
+  graph: Graph,
+  known: [Arc],
+  sorted: [Arc],
+  sizes: [Int]?,
+  order: Order,
+  certainty: Certainty,
+) {
+  require have_same_arcs(sorted, known), is_answer(graph, sorted, sizes, order, certainty)
+
+  claim is_answer(graph, known, sizes, order, certainty)
+
+  same_orders_fit(graph, known, sorted)
+  prove order.is_first_keeping(graph, known, sizes)
+  prove certainty.has_settled_arcs(graph, known)
+  prove every arc: Arc {
+    order.could_turn(graph, known, arc) == order.could_turn(graph, sorted, arc)
+  }
+
+  same_guesses_are_possible(graph, known, sorted, sizes)
+  prove order.follows_sizes_if_possible(graph, known, sizes)
+  prove order.only_guesses_down_if_all_do(graph, known, sizes)
+}
+
+proof fn same_orders_fit(graph: Graph, known: [Arc], sorted: [Arc]) {
+  require have_same_arcs(sorted, known)
+
+  claim every arcs: List<Arc> { fits(graph, known, arcs) == fits(graph, sorted, arcs) }
+  claim every a: Int, b: Int {
+    can_point(graph, known, a, b) == can_point(graph, sorted, a, b)
+  }
+}
+
+proof fn same_guesses_are_possible(graph: Graph, known: [Arc], sorted: [Arc], sizes: [Int]?) {
+  require every arcs: List<Arc> { fits(graph, known, arcs) == fits(graph, sorted, arcs) }
+  require every a: Int, b: Int {
+    can_point(graph, known, a, b) == can_point(graph, sorted, a, b)
+  }
+
+  claim if can_guess_by(graph, known, sizes) { can_guess_by(graph, sorted, sizes) }
+  claim if can_avoid_guessing_down(graph, known, sizes) {
+    can_avoid_guessing_down(graph, sorted, sizes)
+  }
+
+  prove every arcs: List<Arc> {
+    if never_guesses_down(graph, known, sizes, (a, b) => has_arc(arcs, a, b)) {
+      never_guesses_down(graph, sorted, sizes, (a, b) => has_arc(arcs, a, b))
+    }
   }
 }

@@ -71,3 +71,14 @@ pub proof fn is_transitive(trail: Trail, graph: Graph) {
     no_cycle_through(trail, graph, a, b, c)
   }
 }
+
+pub proof fn shows_graph_has_order(trail: Trail, graph: Graph) {
+  require is_transitive_orientation(graph, (a, b) => trail.points(a, b))
+  require trail.arcs.size <= 1 << 48
+
+  claim can_be_oriented(graph)
+
+  // Its arcs are that order.
+  prove every a: Int, b: Int { has_arc(trail.arcs, a, b) == trail.points(a, b) }
+  prove is_order(graph, trail.arcs)
+}

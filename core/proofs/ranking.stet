@@ -168,6 +168,39 @@ proof fn ends_ranking(graph: Graph, sizes: [Int]?, guesses: [Arc], taken: [Arc])
   }
 }
 
+spec fn follows_guide(arc: Arc, guide: Order?) -> Bool {
+  if guide is some(order) { order.points(arc.from, arc.to) } else { arc.from < arc.to }
+}
+
+// Without a guide there are no sizes, so going by node number is going by rank.
+spec fn went_by_guide(
+  graph: Graph,
+  known: [Arc],
+  guide: Order?,
+  choices: [Arc],
+  taken: [Arc],
+) -> Bool {
+  (every choice in choices { follows_guide(choice, guide) })
+    and if guide is none { went_by_rank(graph, known, none, taken) }
+}
+
+proof fn keeps_to_guide(
+  graph: Graph,
+  known: [Arc],
+  guide: Order?,
+  choices: [Arc],
+  taken: [Arc],
+  choice: Arc,
+  after: [Arc],
+) {
+  require went_by_guide(graph, known, guide, choices, taken), follows_guide(choice, guide)
+  require is_next_edge(graph, taken, choice), adds_choice(graph, taken, choice, after)
+
+  claim went_by_guide(graph, known, guide, choices + [choice], after)
+
+  if guide is none { keeps_ranking(graph, known, none, taken, choice, after) }
+}
+
 // The guide has each choice, and so it has all the arcs that they need.
 proof fn retraces_order(
   graph: Graph,
@@ -179,7 +212,7 @@ proof fn retraces_order(
 ) {
   require any arcs: List<Arc> { is_ranked_order(graph, known, sizes, guide, arcs) }
   require is_order(graph, taken), is_needed(graph, known, choices, taken)
-  require follow_guide(choices, guide)
+  require every choice in choices { follows_guide(choice, guide) }
 
   claim went_by_rank(graph, known, sizes, taken)
 
@@ -271,6 +304,7 @@ proof fn other_goes_against_sizes(
 ) {
   require went_by_rank(graph, known, sizes, taken), fits(graph, known, taken)
   require fits(graph, known, other), taken.has(arc), not other.has(arc)
+  require taken.size <= 1 << 48, other.size <= 1 << 48
 
   claim not guesses_by(graph, known, sizes, (a, b) => has_arc(other, a, b))
   claim if is_larger(sizes, arc.from, arc.to) {
@@ -297,7 +331,7 @@ proof fn follows_sizes_if_any_order_does(
   taken: List<Arc>,
   order: Order,
 ) {
-  require is_ranked_order(graph, known, sizes, order, taken)
+  require is_ranked_order(graph, known, sizes, order, taken), taken.size <= 1 << 48
 
   claim order.follows_sizes_if_possible(graph, known, sizes)
   claim order.only_guesses_down_if_all_do(graph, known, sizes)

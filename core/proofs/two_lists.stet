@@ -30,10 +30,36 @@ pub proof fn missing_edges_rule_out_lists(graph: Graph, complement: Graph, chain
   claim not has_two_lists(graph)
 
   prove every first: List<Int>, second: List<Int> { not lists_give(graph, first, second) } by {
+    if lists_give(graph, first, second) {
+      disagreements_are_order(graph, complement, first, second)
+    }
+
     rules_out_orientation(
       complement,
       chain,
       (a, b) => comes_before(first, a, b) and comes_before(second, b, a),
     )
+  }
+}
+
+proof fn disagreements_are_order(graph: Graph, complement: Graph, first: [Int], second: [Int]) {
+  require lists_give(graph, first, second)
+  require every a: Int, b: Int { complement.joins(a, b) == is_missing(graph, a, b) }
+
+  claim is_transitive_orientation(
+    complement,
+    (a, b) => comes_before(first, a, b) and comes_before(second, b, a),
+  )
+
+  compares_each_pair(first, graph.node_count())
+  compares_each_pair(second, graph.node_count())
+}
+
+proof fn compares_each_pair(list: [Int], count: Int) {
+  require lists_each_node(list, count)
+
+  claim every a: Int, b: Int {
+    (comes_before(list, a, b) or comes_before(list, b, a))
+      == (0 <= a < count and 0 <= b < count and a != b)
   }
 }
