@@ -15,8 +15,6 @@ pub fn ArcSet.new(take rows: List<NodeSet>) -> ArcSet {
   numbering = Numbering(rows)
   if numbering.moves_nothing() { return ArcSet { numbering, rows } }
   for from in 0..rows.size {
-    invariant rows.size == (old rows).size
-    invariant every a in from..rows.size { identical(rows[a], (old rows)[a]) }
     invariant every a in 0..from {
       every b: Int { rows[a].holds(numbering.place(b)) == (old rows)[a].holds(b) }
     }

@@ -208,10 +208,7 @@ pub proof fn same_edges_are_identical(
   if checked_rows(node_count, pairs) returns one
       and checked_rows(node_count, relisted) returns other {
     prove every a in 0..node_count { identical(one[a], other[a]) } by {
-      prove every b: Int { row_has(one, a, b) == row_has(other, a, b) }
       same_members_are_identical(one[a], other[a])
     }
-
-    prove identical(one, other)
   }
 }

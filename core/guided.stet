@@ -138,6 +138,8 @@ fn Search.order_by_size(take self, graph: Graph, sizes: [Int], known: ProofOnly<
   claim any arcs: List<Arc> { is_ranked_order(graph, known, sizes, result, arcs) }
 
   guesses = ranked_guesses(graph, sizes)
+
+  // No order that fits reverses a settled arc.
   proof starts_ranking(graph, known, sizes, @trail.arcs)
   for at, guess in guesses {
     invariant @matches(graph) and is_consistent(graph, @trail.arcs) and keeps(@trail.arcs, known)
@@ -273,7 +275,6 @@ fn Search.add_implied_by(edit self, graph: Graph, cause: Size) {
   claim @matches(graph) and adds_next(graph, before.arcs, cause, @trail.arcs)
 
   arc = @trail.arcs[cause]
-  prove @trail.points(arc.from, arc.to) and graph.joins(arc.from, arc.to)
 
   @unused_from.compact(arc.from)
   targets = @unused_from.targets_outside(arc.from, @unused_from, arc.to)

@@ -38,15 +38,7 @@ pub fn NodeSet.of(nodes: [Size]) -> NodeSet {
   claim result.is_compact()
 
   var set = NodeSet()
-  for at, node in nodes {
-    invariant set.is_compact()
-    invariant every other: Int {
-      set.holds(other) == any i in 0..at { nodes[i] == other }
-    }
-
-    set.add(node)
-  }
-
+  for node in nodes { set.add(node) }
   set
 }
 

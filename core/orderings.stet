@@ -40,6 +40,8 @@ pub fn combine(graph: Graph, order: Order, missing: Order) -> Orderings {
   claim every a: Int, b: Int { result.disagree(a, b) == missing.points(a, b) }
 
   count = graph.node_count()
+
+  // Each of these sorts is by a ranking.
   proof union_ranks(graph, order, missing)
   first = ranked(count, (a, b) => order.precedes(a, b) or missing.precedes(a, b))
   second = ranked(count, (a, b) => order.precedes(a, b) or missing.precedes(b, a))

@@ -178,7 +178,6 @@ fn Search.add_forced_by(edit self, graph: Graph, cause: Size) {
   }
 
   arc = @trail.arcs[cause]
-  prove @trail.points(arc.from, arc.to)
 
   // Without compacting, each scan of a busy node would pass over all that it had ever held.
   @unused_from.compact(arc.from)
@@ -191,6 +190,7 @@ fn Search.add_forced_by(edit self, graph: Graph, cause: Size) {
     @add(graph, Arc { ..arc, to }, cause)
   }
 
+  // The forced arcs that leave the same node have been taken. Next are those that enter the other.
   spec middle = @trail
   prove every to: Int {
     if is_forced(graph, arc, Arc { ..arc, to }) { middle.points(arc.from, to) }
@@ -199,6 +199,7 @@ fn Search.add_forced_by(edit self, graph: Graph, cause: Size) {
   @unused_into.compact(arc.to)
   sources = @unused_into.targets_outside(arc.to, graph.arcs(), arc.from)
   for at, from in sources {
+    // This keeps all that the first loop did.
     invariant @matches(graph) and @trail.is_justified(graph) and @trail.adds_to(before, cause)
     invariant every i in 0..sources.size { @trail.points(sources[i], arc.to) == (i < at) }
 

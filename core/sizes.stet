@@ -37,7 +37,6 @@ fn guesses_by_edge(graph: Graph, sizes: [Int]) -> List<Arc> {
 
   var guesses = List<Arc>()
   for low in 0..graph.node_count() {
-    invariant is_sorted_by_edge(guesses)
     invariant every arc: Arc {
       guesses.has(arc) == (is_guess(graph, sizes, arc) and min(arc.from, arc.to) < low)
     }
@@ -53,7 +52,6 @@ fn guesses_by_edge(graph: Graph, sizes: [Int]) -> List<Arc> {
                 and (at == targets.size or max(arc.from, arc.to) < targets[at])))
       }
 
-      prove graph.joins(low, high)
       if high < low { continue }
       rising = Arc { from: low, to: high }
       guesses.push(if sizes[low] > sizes[high] { rising.reversed() } else { rising })

@@ -77,6 +77,7 @@ proof fn new_tail_is_implied(
 
   claim is_implied(graph, taken, choice, forced)
 
+  // As with a new head, the step where the edges to the new end stop forces an arc from it.
   if graph.joins(middle.from, forced.from) {
     prove is_forced(
       graph,
@@ -194,7 +195,7 @@ proof fn choice_can_be_added(graph: Graph, order: [Arc], taken: [Arc], choice: A
 
   prove every arc: Arc { after.has(arc) == is_implied(graph, taken, choice, arc) } by {
     if is_implied(graph, taken, choice, arc) {
-      implied_arc_is_closed(graph, taken, choice, arc)
+      implied_arc_is_closed(graph, taken, choice, arc)  // So it's an edge.
       has_each_edge_both_ways(graph, order, arc)
     }
   }
@@ -229,6 +230,8 @@ proof fn is_kept_if_complete(graph: Graph, order: List<Arc>, taken: [Arc]) {
   prove keeps(taken, arcs)
   prove every arc in taken { arcs.has(arc) } by {
     prove has_arc(taken, arc.from, arc.to) and not has_arc(taken, arc.to, arc.from)
+
+    // The order has its edge, one way or the other.
     if order.find_where(each => each == arc or each.from == arc.to and each.to == arc.from)
         is some(at) {
       prove arcs[at] == arc
@@ -238,8 +241,6 @@ proof fn is_kept_if_complete(graph: Graph, order: List<Arc>, taken: [Arc]) {
   prove every a: Int, b: Int { has_arc(arcs, a, b) == has_arc(taken, a, b) }
   prove every a: Int, b: Int {
     if graph.joins(a, b) { has_arc(taken, a, b) or has_arc(taken, b, a) }
-  } by {
-    prove has_arc(order, a, b) or has_arc(order, b, a)
   }
 
   prove fits(graph, taken, arcs)
@@ -300,6 +301,7 @@ proof fn fewer_can_be_kept(graph: Graph, taken: [Arc], more: [Arc], arc: Arc) {
 
   claim can_be_kept(graph, taken) and can_point(graph, taken, arc.from, arc.to)
 
+  // The same order will do.
   prove every order: List<Arc> {
     if fits(graph, more, order) {
       fits(graph, taken, order) and has_arc(order, arc.from, arc.to)

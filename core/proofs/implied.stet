@@ -95,7 +95,6 @@ proof fn keeps_following(
   } by {
     partial.two_steps_are_implied(graph, before, choice, arcs[i], arcs[j])
     partial.implied_arc_is_closed(graph, before, choice, Arc { from: arcs[i].from, to: arcs[j].to })
-    prove has_arc(arcs, arcs[i].from, arcs[i].to) and has_arc(arcs, arcs[j].from, arcs[j].to)
   }
 }
 

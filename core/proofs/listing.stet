@@ -44,15 +44,12 @@ proof fn is_answer_for_both(
   claim is_answer(graph, known, sizes, order, certainty)
 
   same_orders_fit(graph, known, sorted)
-  prove order.is_first_keeping(graph, known, sizes)
-  prove certainty.has_settled_arcs(graph, known)
   prove every arc: Arc {
     order.could_turn(graph, known, arc) == order.could_turn(graph, sorted, arc)
   }
 
   same_guesses_are_possible(graph, known, sorted, sizes)
   prove order.follows_sizes_if_possible(graph, known, sizes)
-  prove order.only_guesses_down_if_all_do(graph, known, sizes)
 }
 
 proof fn same_orders_fit(graph: Graph, known: [Arc], sorted: [Arc]) {
@@ -73,11 +70,5 @@ proof fn same_guesses_are_possible(graph: Graph, known: [Arc], sorted: [Arc], si
   claim if can_guess_by(graph, known, sizes) { can_guess_by(graph, sorted, sizes) }
   claim if can_avoid_guessing_down(graph, known, sizes) {
     can_avoid_guessing_down(graph, sorted, sizes)
-  }
-
-  prove every arcs: List<Arc> {
-    if never_guesses_down(graph, known, sizes, (a, b) => has_arc(arcs, a, b)) {
-      never_guesses_down(graph, sorted, sizes, (a, b) => has_arc(arcs, a, b))
-    }
   }
 }

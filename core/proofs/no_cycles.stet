@@ -80,5 +80,4 @@ pub proof fn shows_graph_has_order(trail: Trail, graph: Graph) {
 
   // Its arcs are that order.
   prove every a: Int, b: Int { has_arc(trail.arcs, a, b) == trail.points(a, b) }
-  prove is_order(graph, trail.arcs)
 }

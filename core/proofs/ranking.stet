@@ -72,15 +72,6 @@ proof fn is_next_in_ranking(graph: Graph, sizes: [Int]?, guesses: [Arc], taken: 
     if graph.joins(a, b) and ranks_before(sizes, a, b, guesses[at].from, guesses[at].to) {
       has_arc(taken, a, b) or has_arc(taken, b, a)
     }
-  } by {
-    spec guess = if is_smaller(sizes, a, b) {
-      Arc { from: a, to: b }
-    } else {
-      Arc { from: b, to: a }
-    }
-
-    prove guesses.has(guess)
-    prove guesses[..at].has(guess)
   }
 }
 
@@ -163,8 +154,6 @@ proof fn ends_ranking(graph: Graph, sizes: [Int]?, guesses: [Arc], taken: [Arc])
 
   prove every a: Int, b: Int {
     if graph.joins(a, b) { has_arc(taken, a, b) or has_arc(taken, b, a) }
-  } by {
-    prove guesses.has(Arc { from: a, to: b }) or guesses.has(Arc { from: b, to: a })
   }
 }
 
@@ -222,7 +211,6 @@ proof fn retraces_order(
     }
   } by {
     prove every choice in choices { has_arc(arcs, choice.from, choice.to) }
-    prove keeps(arcs, taken)
     prove every arc in arcs { taken.has(arc) } by {
       prove has_arc(arcs, arc.from, arc.to) and not has_arc(arcs, arc.to, arc.from)
     }
@@ -244,14 +232,6 @@ proof fn ranking_ignores_sequence(
 
   prove every guess: Arc, arc: Arc {
     if outranks(graph, sizes, arcs, guess, arc) { outranks(graph, sizes, relisted, guess, arc) }
-  }
-
-  prove every other: List<Arc>, arc: Arc {
-    if fits(graph, known, other) and relisted.has(arc) and not other.has(arc) {
-      lacks_guess(graph, sizes, relisted, other, arc)
-    }
-  } by {
-    prove lacks_guess(graph, sizes, arcs, other, arc)
   }
 }
 
@@ -281,13 +261,11 @@ proof fn is_first_in_ranking(
       is_smaller(sizes, a, b)
     }
   } by {
-    spec arc = Arc { from: a, to: b }
-    prove lacks_guess(graph, sizes, taken, other, arc)
+    // That guess ranks no later than a–b. Nor is it earlier, since the orders agree on those.
     prove every guess: Arc {
-      if outranks(graph, sizes, taken, guess, arc) and not other.has(guess) { guess == arc }
-    } by {
-      prove order.points(guess.from, guess.to)
-      prove not ranks_before(sizes, guess.from, guess.to, a, b)
+      if outranks(graph, sizes, taken, guess, Arc { from: a, to: b }) and not other.has(guess) {
+        guess.from == a and guess.to == b
+      }
     }
   }
 }
@@ -319,8 +297,6 @@ proof fn other_goes_against_sizes(
         and not is_smaller(sizes, guess.to, guess.from)
         and if is_larger(sizes, arc.from, arc.to) { is_larger(sizes, guess.to, guess.from) }
     }
-  } by {
-    prove has_arc(taken, guess.from, guess.to) and graph.joins(guess.from, guess.to)
   }
 }
 

@@ -26,7 +26,7 @@ proof fn shares_block(one: NodeSet, other: NodeSet, block: Block) {
   if other.blocks.first_where(each => each.number == block.number) is some(twin) {
     // Each bit of the two blocks stands for the same node.
     prove every k in 0..block_size { has_bit(block.bits, k) == has_bit(twin.bits, k) } by {
-      holds_by_block(one, block, k)
+      holds_by_block(one, block, k)   // The first set holds that node if the bit is set.
       holds_by_block(other, twin, k)  // The same goes for its twin.
     }
 

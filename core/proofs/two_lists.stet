@@ -51,8 +51,9 @@ proof fn disagreements_are_order(graph: Graph, complement: Graph, first: [Int], 
     (a, b) => comes_before(first, a, b) and comes_before(second, b, a),
   )
 
+  // So two nodes that the lists don't agree on are the other way round in each.
   compares_each_pair(first, graph.node_count())
-  compares_each_pair(second, graph.node_count())
+  compares_each_pair(second, graph.node_count())  // That holds of both lists.
 }
 
 proof fn compares_each_pair(list: [Int], count: Int) {
