@@ -86,7 +86,9 @@ fn true_order(graph: Graph, look_up: fn(Arc) -> Arc) -> Order? {
 }
 ```
 
-It returns none if the graph has no order. Either answer to the first free choice fits, so a wrong look-up gives a wrong order, and not a clash. Each round is a whole new call. `stet run demo/look_up.stet` settles five folders in two look-ups.
+It returns none if the graph has no order. Either answer to the first free choice fits, so a wrong look-up gives a wrong order, and not a clash. `stet run demo/look_up.stet` settles five folders in two look-ups.
+
+**This can take one look-up for every pair,** and each round is a whole new call. It asks by node number, and not by which answer would settle the most. For 200 things in one ranking, numbered in that order, it asks about all 19,900 pairs, where the right 199 would do. Twice as many things take four times the look-ups, and at least 16 times as long.
 
 ### Reading a clash
 If the graph has no order at all, you get the same contradiction as from `orient`, whatever you know. If it has orders and none keeps your directions, you get a clash, and one of your directions needs correcting.
