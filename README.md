@@ -88,7 +88,7 @@ fn true_order(graph: Graph, look_up: fn(Arc) -> Arc) -> Order? {
 
 It returns none if the graph has no order. Either answer to the first free choice fits, so a wrong look-up gives a wrong order, and not a clash. `stet run demo/look_up.stet` settles five folders in two look-ups.
 
-**This can take one look-up for every pair,** and each round is a whole new call. It asks by node number, and not by which answer would settle the most. For 200 things in one ranking, numbered in that order, it asks about all 19,900 pairs, where the right 199 would do. Twice as many things take four times the look-ups, and at least 16 times as long.
+**This can take one look-up for every pair,** and each round is a whole new call. It asks by node number, and not by which answer would settle the most. For 200 things in one ranking, numbered in that order, it asks about all 19,900 pairs, where the right 199 would do. Twice as many things take four times the look-ups, and about 16 times as long.
 
 ### Reading a clash
 If the graph has no order at all, you get the same contradiction as from `orient`, whatever you know. If it has orders and none keeps your directions, you get a clash, and one of your directions needs correcting.
@@ -125,19 +125,26 @@ Reversing every arc rules out the other choice too. The chain in `:order_only` i
 ## Size
 `Graph.new` and `orient` take memory in proportion to the nodes and pairs, and time roughly in proportion to the nodes, pairs and triangles. `find_orderings` directs every pair of nodes, however few edges there are, so twice the nodes take four times the memory and about eight times as long. It's meant for up to about 10,000 nodes. 20,000 take 5 GB and several minutes, and running out of memory is a panic, not a failure that you can catch.
 
-`orient_with` and `find_orderings_with` grow in the same ways, counting known directions as pairs. They take up to about twice as long, since they first check that the graph has an order. The calls with sizes cost about the same as those two. These are from test/large.stet, on one core:
+`orient_with` and `find_orderings_with` grow in the same ways, counting known directions as pairs. They take up to about twice as long, since they first check that the graph has an order. The calls with sizes take up to about twice as long again, since they sort the edges and go through them once more. These are from test/large.stet, on one core, counting `Graph.new`:
 
 | Call | Graph | Time |
 |-|-|-|
-| `orient` | 1,000,000 nested folders, with 5.9 million pairs | 6 s |
+| `orient` | 1,000,000 nested folders numbered at random, with 5.9 million pairs | 6 s |
 | `orient` | 1,000,000 nodes, each paired with one of 64 others | 0.3 s |
-| `orient_with` | 1,000,000 nested folders, knowing half of the directions | 11 s |
-| `orient_by_size` | 1,000,000 nested folders, with random sizes | 14 s |
-| `find_orderings` | 1,000 nodes | 0.04 s |
-| `find_orderings` | 5,000 nodes | 3 to 5 s |
-| `find_orderings` | 10,000 nodes | 20 to 60 s, and up to 2.3 GB |
-| `find_orderings_with` | 10,000 nodes, knowing half of the directions | 20 to 55 s, and up to 3.4 GB |
-| `find_orderings_by_size` | 10,000 nodes, with random sizes | 30 to 60 s, and up to 3.4 GB |
+| `orient_with` | Those folders, knowing half of the directions | 11 s |
+| `orient_by_size` | Those folders, with random sizes | 17 s |
+
+The time for two lists depends on the shape and the numbering. These are for 10,000 nodes, and took up to 3.5 GB. Each takes under a second with 1,000.
+
+| Graph | `find_orderings` | `find_orderings_with`, knowing half | `find_orderings_by_size`, random sizes |
+|-|-|-|-|
+| Nested folders, numbered at random | 25 s | 25 s | 25 s |
+| Random points, paired if one is above and to the right | 25 s | 40 s | 45 s |
+| One ranking, with every pair | 40 s | 60 s | 125 s |
+| A path, numbered at random | 110 s | 110 s | 110 s |
+| Every pair but that path's | 90 s | 160 s | 250 s |
+
+So allow two minutes if few of the nodes are paired, and five if most are. The last row is the slowest shape that's been found, and isn't a limit. Runs of the same graph have differed by a third.
 
 ## What's proved
 These hold for `orient` and `find_orderings`, on every graph. They're proved in advance, and not checked on each call.

@@ -2,7 +2,7 @@
 // Pass a whole number to make each graph that many times larger.
 
 import hiddenorder { Arc, Graph }
-import ./shapes { Pairs, hubs, nested, random_sizes, ring, rising_pairs, shuffled }
+import ./shapes { Pairs, apart, hubs, nested, random_sizes, ring, rising_pairs, shuffled }
 
 fn main() {
   scale = match Env.args() {
@@ -21,6 +21,8 @@ fn main() {
   time_lists("nested folders", dense.size, nested(dense, width: 10))
   time_lists("random points", dense.size, rising_pairs(dense))
   time_lists("a full ranking", dense.size, rising_pairs(dense.sorted()))
+  time_lists("a path", dense.size, apart(dense, gap => gap == 1))
+  time_lists("all but a path", dense.size, apart(dense, gap => gap > 1))
   time_loop(dense.size)
 }
 

@@ -41,6 +41,18 @@ pub fn rising_pairs(heights: [Int]) -> Pairs {
   pairs
 }
 
+// Pairs two nodes of a list if they're the right distance apart.
+pub fn apart(nodes: [Int], is_paired: fn(Int) -> Bool) -> Pairs {
+  var pairs: Pairs = []
+  for j, b in nodes {
+    for i, a in nodes[..j] {
+      if is_paired(j - i) { pairs.push((a, b)) }
+    }
+  }
+
+  pairs
+}
+
 pub fn ring(size: Size) -> Pairs { List.filled_by(size, node => (Int(node), (node + 1) % size)) }
 
 // Joins each node to one of the first 64. Each of those then has a neighbor in every block of its
