@@ -24,4 +24,5 @@ None.
 - A pair that's given twice, either way round, is one edge.
 - A known direction that isn't an edge is refused before any other answer. If it names an unknown node twice, it's refused for the unknown node, as a pair is.
 - Every arc of a clash is an edge, even in a chain of one arc.
+- If 3,000 of 192,000 nodes are all paired, scattering their numbers makes no call for an order over five times as slow. That's so whether the others have no pairs or form a path.
 - About 10,000 nodes is enough for two lists, and the package sets no limit.

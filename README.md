@@ -146,6 +146,20 @@ The time for two lists depends on the shape and the numbering. These are for 10,
 
 So allow two minutes if few of the nodes are paired, and five if most are. The last row is the slowest shape that's been found, and isn't a limit. Runs of the same graph have differed by a third.
 
+### Scattered numbers
+It's quickest if paired nodes have nearby numbers. Where scattered numbers would make a dense part of the graph slow, `Graph.new` regroups those nodes inside the graph, which changes no answer. Other shapes stay slower when they're scattered, mostly from waiting for memory. This is how much longer `Graph.new` and `orient` take together when the nodes are numbered at random, and not group by group:
+
+| Graph | Times as long |
+|-|-|
+| 3,000 nodes that are all paired, among 192,000 | 2, and under 1.5 for each call alone |
+| 64 groups of 300 that are all paired | 4 |
+| A path, or nested folders, of 1,000,000 nodes | 7 |
+| 1,500 nodes each paired with 1,500 others, among 192,000 | 11 |
+| 100,000 folders that are nested about 25 deep | 12 |
+| Tens of thousands of groups that are all paired, each of 8 to 50 | 9 to 15 |
+
+Another shape could do worse. If that matters, number each group's nodes together.
+
 ## What's proved
 These hold for `orient` and `find_orderings`, on every graph. They're proved in advance, and not checked on each call.
 - A graph has exactly the pairs that it was given, and only a bad pair is refused. A `BadPair` names the first bad pair, and a node that's at fault in it.
@@ -188,6 +202,7 @@ Your `stet release` or `stet prove` repeats the proofs that your calls rely on. 
 - The answers that this page shows, and how a `BadPair`, a `BadDirection`, a `BadSizes` and an `Arc` print.
 - That a program which makes these calls can be released from an empty cache. test/release.sh releases one that makes all six, and fails if any proof needs a long search there. slow/release_each.sh does the same for each call alone.
 - How time and memory grow. test/growth.stet counts the work and the heap bytes at two sizes, on eleven shapes of graph for `Graph.new`, `orient`, `orient_with` and `orient_by_size`, and on three for the calls that find two lists. The sizes that it gives the nodes are random. It fails if either grows over 30% more than "Size" allows. Another shape could do worse, and the times in the table are only measured.
-- That the numbering makes little difference to the time for a graph with many triangles. The same script tries just one kind of renumbering: it moves whole groups of 64 nodes about in three such graphs, and allows 30% more work. Scattering those nodes singly among many others can take 100 times as long. See bug 2 in REVIEWS.md.
+- That the numbering makes little difference to the work for a graph with many triangles. The same script moves whole groups of 64 nodes about in three such graphs, and allows 30% more work. It scatters the nodes of five singly, and allows 2.6 times the work and memory. slow/scattered.stet times the 3,000 nodes among 192,000, and allows five times as long. The other figures in "Scattered numbers" were measured once.
+- That spreading a graph's nodes out, in the same sequence, gives the very same chain or clash. The rules above fix the rest of the answer.
 
 The tests also check the answers against a plain model of the rules, for every graph of up to six nodes and for random ones of up to 140. With known directions, they compare them with trying every order, for every graph of up to four nodes with every set of directions, and for random ones of up to seven. They do the same with sizes, for every way that those of up to four nodes can compare, and for random sizes and directions on up to seven.

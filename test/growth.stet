@@ -254,7 +254,7 @@ fn cost_with_gaps(call: Str, shape: Shape, gaps: Int) -> Cost {
   measure("{call}(:{shape.name}, 1_024, {gaps})")
 }
 
-// Scattered numbers have to be sorted, which may cost as much again as the rest of these graphs.
+// Regrouping the nodes may cost as much again as all the rest, and `allowed_percent` comes on top.
 fn ignores_scattering(crowd: Crowd) -> Bool {
   plain = measure("orients_crowd(:{crowd.name}, :first)")
   results = [Layout.random, :every_64th].map(layout => {
