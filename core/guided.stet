@@ -6,6 +6,7 @@
 
 part of orientation
 
+// About this many guesses are made while a row loads from memory.
 const guesses_ahead = 8
 
 pub type GuidedOrientation =

@@ -49,7 +49,7 @@ pub fn Numbering.nodes_at(self, take places: List<Size>) -> List<Size> {
   if @moves_nothing() or places.is_empty() { return places }
   var nodes = places.map(place => @node_at(place))
   nodes.sort()
-  nodes.dedup()
+  nodes.dedup()  // There are no repeats, but this is how the proof knows.
   nodes
 }
 

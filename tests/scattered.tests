@@ -1,5 +1,5 @@
-// Spreading a graph's nodes out among many others, in the same sequence, changes no answer. These
-// graphs are dense enough that the package then gives their nodes new places.
+// Spreading a graph's nodes out among many others, in the same sequence, changes no answer. Most of
+// these graphs are dense enough that the package then gives their nodes new places.
 
 import hiddenorder { Arc, Graph, GuidedOrientation, orient, orient_by_size, orient_with }
 import random

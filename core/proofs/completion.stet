@@ -166,7 +166,7 @@ pub spec fn adds_choice(graph: Graph, taken: [Arc], choice: Arc, after: [Arc]) -
     and every arc in after { is_implied(graph, taken, choice, arc) }
 }
 
-spec fn both_ways(order: [Arc]) -> [Arc] {
+pub spec fn both_ways(order: [Arc]) -> [Arc] {
   order + order.map(arc => Arc { from: arc.to, to: arc.from })
 }
 
@@ -182,11 +182,11 @@ proof fn has_each_edge_both_ways(graph: Graph, order: [Arc], arc: Arc) {
 }
 
 // Each edge of an order, and its reverse, if that's implied.
-spec fn all_implied(graph: Graph, order: [Arc], taken: [Arc], choice: Arc) -> [Arc] {
+pub spec fn all_implied(graph: Graph, order: [Arc], taken: [Arc], choice: Arc) -> [Arc] {
   both_ways(order).filter(arc => is_implied(graph, taken, choice, arc))
 }
 
-proof fn choice_can_be_added(graph: Graph, order: [Arc], taken: [Arc], choice: Arc) {
+pub proof fn choice_can_be_added(graph: Graph, order: [Arc], taken: [Arc], choice: Arc) {
   spec after = all_implied(graph, order, taken, choice)
 
   require is_order(graph, order), is_open(graph, taken, choice)
