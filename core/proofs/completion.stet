@@ -193,12 +193,29 @@ pub proof fn choice_can_be_added(graph: Graph, order: [Arc], taken: [Arc], choic
 
   claim adds_choice(graph, taken, choice, after)
 
-  prove every arc: Arc { after.has(arc) == is_implied(graph, taken, choice, arc) } by {
+  lists_all_implied(graph, order, taken, choice)
+  implied_arcs_are_consistent(graph, taken, choice, after)
+  choice_is_implied(graph, taken, choice)
+}
+
+proof fn lists_all_implied(graph: Graph, order: [Arc], taken: [Arc], choice: Arc) {
+  require is_order(graph, order), is_open(graph, taken, choice)
+
+  claim every arc: Arc {
+    all_implied(graph, order, taken, choice).has(arc) == is_implied(graph, taken, choice, arc)
+  } by {
     if is_implied(graph, taken, choice, arc) {
       implied_arc_is_closed(graph, taken, choice, arc)  // So it's an edge.
       has_each_edge_both_ways(graph, order, arc)
     }
   }
+}
+
+proof fn implied_arcs_are_consistent(graph: Graph, taken: [Arc], choice: Arc, after: [Arc]) {
+  require is_open(graph, taken, choice)
+  require every arc: Arc { after.has(arc) == is_implied(graph, taken, choice, arc) }
+
+  claim is_consistent(graph, after)
 
   prove every arc in after {
     graph.joins(arc.from, arc.to) and every forced: Arc {
@@ -213,8 +230,6 @@ pub proof fn choice_can_be_added(graph: Graph, order: [Arc], taken: [Arc], choic
   } by {
     two_steps_are_implied(graph, taken, choice, Arc { from: a, to: b }, Arc { from: b, to: c })
   }
-
-  choice_is_implied(graph, taken, choice)
 }
 
 // Turning each arc of an order the way that it's been taken lists just the taken arcs.
