@@ -24,7 +24,7 @@ demo/main.stet recovers the sizes of nested boxes, and puts a contradiction into
 
 | Call | What it does |
 |-|-|
-| `Graph.new(node_count, pairs)` | Makes a graph. It fails with a `BadPair` if a pair names an unknown node, or the same node twice. |
+| `Graph.new(node_count, pairs)` | Makes a graph. A pair that's given twice, either way round, is one edge. It fails with a `BadPair` if a pair names an unknown node, or the same node twice. |
 | `orient(graph)` | Returns `:transitive(order)` or `:contradiction(chain)`. Use it if you don't need the lists, since it skips the missing edges. |
 | `find_orderings(graph)` | Returns one of the three cases above. |
 | `orient_with(graph, known)`, `find_orderings_with(graph, known)` | Do the same, and keep a list of known directions. See "Known directions". |
@@ -52,7 +52,7 @@ For the two lists, the missing edges are directed by the same steps. Both lists 
 In the example, the free choice 0->1 forces 2->1, which forces 2->3. Among the missing edges, 0->2 forces 0->3, which forces 1->3. So `first` is [0, 2, 1, 3], and `second` is [2, 3, 0, 1].
 
 ## Known directions
-`orient_with` and `find_orderings_with` take a list of arcs that the order has to keep. Each must be an edge, pointing either way. Otherwise the call fails with a `BadDirection`, which names the first bad one, and says whether it has an unknown node, the same node twice, or no edge. Apart from that, their sequence and any repeats make no difference.
+`orient_with` and `find_orderings_with` take a list of arcs that the order has to keep. Each must be an edge, pointing either way. Otherwise the call fails with a `BadDirection`, which names the first bad one, and says whether it has an unknown node, the same node twice, or no edge. That comes before any other answer. Apart from that, their sequence and any repeats make no difference.
 
 ```stet
 graph = Graph.new(3, [(0, 1), (0, 2), (1, 2)])
@@ -123,7 +123,7 @@ In a chain, each arc forces the next, and the last is the reverse of the first. 
 Reversing every arc rules out the other choice too. The chain in `:order_only` is about the missing edges, so check it against `graph.complement()`. A chain may be far longer than the shortest one, since the search stops at the first contradiction that it meets.
 
 ## Size
-`Graph.new` and `orient` take memory in proportion to the nodes and pairs, and time roughly in proportion to the nodes, pairs and triangles. `find_orderings` directs every pair of nodes, however few edges there are, so twice the nodes take four times the memory and about eight times as long. It's meant for up to about 10,000 nodes. 20,000 take 5 GB and several minutes, and running out of memory is a panic, not a failure that you can catch.
+`Graph.new` and `orient` take memory in proportion to the nodes and pairs, and time roughly in proportion to the nodes, pairs and triangles. `find_orderings` directs every pair of nodes, however few edges there are, so twice the nodes take four times the memory and about eight times as long. It's meant for up to about 10,000 nodes, though it sets no limit. 20,000 take 5 GB and several minutes, and running out of memory is a panic, not a failure that you can catch.
 
 `orient_with` and `find_orderings_with` grow in the same ways, counting known directions as pairs. They take up to about twice as long, since they first check that the graph has an order. The calls with sizes take up to about twice as long again, since they sort the edges and go through them once more. These are from test/large.stet, on one core, counting `Graph.new`:
 
