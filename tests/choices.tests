@@ -1,14 +1,14 @@
 // When several answers fit, you get the one that README.md describes.
 
-import hiddenorder { Graph, Order, find_orderings, orient }
+import hiddenorder { Graph, find_orderings, orient }
 import random
+import ./arcs { as_pairs }
+import ./inputs { NodeCount }
 import ./model { Pairs }
-
-fn arcs_of(order: Order) -> Pairs { order.arcs().map(arc => (arc.from, arc.to)) }
 
 fn oriented(size: Size, pairs: Pairs) -> Pairs? {
   :transitive(order) = orient(Graph(size, pairs)) else return none
-  arcs_of(order)
+  as_pairs(order.arcs())
 }
 
 // Compares each order and each pair of lists with those that the README's steps give. Returns
@@ -18,10 +18,10 @@ fn check_by_hand(size: Size, pairs: Pairs) -> Bool {
   expect arcs == model.order_by_hand(size, pairs)
   match find_orderings(Graph(size, pairs)) {
     :two_orderings(order, lists) => {
-      expect arcs_of(order) == arcs
+      expect as_pairs(order.arcs()) == arcs
       expect (lists.first, lists.second) == model.lists_by_hand(size, pairs)
     }
-    :order_only(order, _) => expect arcs_of(order) == arcs
+    :order_only(order, _) => expect as_pairs(order.arcs()) == arcs
     :contradiction(_) => panic("orient found an order")
   }
 
@@ -57,7 +57,6 @@ test "every graph of up to six nodes gets what the README's steps give" {
   }
 }
 
-type NodeCount = Int where 0 <= it <= 140
 type ListCount = Int where 1 <= it <= 4
 
 test "a hidden order gets what the README's steps give" (
@@ -74,6 +73,5 @@ test "a graph with many free choices gets what the README's steps give" (
   seed: u64,
 ) {
   var rng = random.new(seed)
-  nodes = model.shuffled_nodes(size, edit rng)
-  expect check_by_hand(size, model.nested_orders(nodes, edit rng))
+  expect check_by_hand(size, inputs.nested_pairs(size, edit rng))
 }

@@ -4,7 +4,8 @@ import hiddenorder { Graph, GuidedFinding, GuidedOrientation, find_orderings }
 import ./arcs { as_pairs }
 import ./model
 
-// Asking for two lists gives the same answer, and treats the missing edges as it always has.
+// Asking for two lists gives the same answer, and directs the missing edges as
+// `find_orderings` does.
 pub fn check_finding(graph: Graph, orientation: GuidedOrientation, finding: GuidedFinding) {
   match finding {
     :two_orderings(order, certainty, lists) => {

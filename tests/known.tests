@@ -4,6 +4,7 @@ import hiddenorder { Arc, Graph, find_orderings_with, orient, orient_with }
 import random
 import ./arcs { as_arcs, as_pairs }
 import ./findings { check_finding }
+import ./inputs { KnownCount, NodeCount }
 import ./model { Pairs, random_directions }
 
 type Outcome = transitive | contradiction | clash
@@ -88,17 +89,13 @@ test "known directions around a loop clash, however long it is" {
   check_clash(size, model.all_pairs(size), model.ring(size), chains.map(chain => as_pairs(chain)))
 }
 
-type NodeCount = Int where 0 <= it <= 140
-type KnownCount = Int where 0 <= it <= 40
-
 test "a graph with many orders keeps random directions, or shows a clash" (
   size: NodeCount,
   count: KnownCount,
   seed: u64,
 ) {
   var rng = random.new(seed)
-  pairs = model.nested_orders(model.shuffled_nodes(size, edit rng), edit rng)
-  known = random_directions(pairs, count, edit rng)
+  (pairs, known) = inputs.with_any_directions(size, count, edit rng)
   check_lists(size, pairs, known)
   match orient_with(Graph(size, pairs), as_arcs(known)) {
     :transitive(order, certainty) => {
@@ -125,12 +122,7 @@ test "directions that an order keeps give what the README's steps give" (
 ) {
   set_time_limit(120s)
   var rng = random.new(seed)
-  pairs = model.nested_orders(model.shuffled_nodes(size, edit rng), edit rng)
-
-  // Renumbering an order makes it one that the package has no reason to guess.
-  var truth = model.renumbered(size, model.order_by_hand(size, pairs), edit rng)
-  rng.shuffle(edit truth)
-  known = copy truth.first_items(count)
+  (truth, known) = inputs.with_true_directions(size, count, edit rng)
   :transitive(order, certainty) =
     orient_with(Graph(size, truth), as_arcs(known)) else panic("the truth clashed")
   expect (
@@ -140,9 +132,9 @@ test "directions that an order keeps give what the README's steps give" (
   ) == model.guided_by_hand(size, truth, known)
 }
 
-test "knowing nothing gives the same order as before" (size: NodeCount, seed: u64) {
+test "knowing nothing gives the order that `orient` gives" (size: NodeCount, seed: u64) {
   var rng = random.new(seed)
-  graph = Graph(size, model.nested_orders(model.shuffled_nodes(size, edit rng), edit rng))
+  graph = Graph(size, inputs.nested_pairs(size, edit rng))
   :transitive(plain) = orient(graph) else panic("the graph has an order")
   :transitive(order, certainty) = orient_with(graph, []) else panic("nothing can clash")
   expect order.arcs() == plain.arcs() and certainty.settled_arcs().is_empty()
@@ -154,13 +146,12 @@ test "no answer depends on the sequence of the known directions, or on repeats" 
   seed: u64,
 ) {
   var rng = random.new(seed)
-  pairs = model.nested_orders(model.shuffled_nodes(size, edit rng), edit rng)
+  (pairs, known) = inputs.with_any_directions(size, count, edit rng)
   graph = Graph(size, pairs)
-  known = as_arcs(random_directions(pairs, count, edit rng))
-  var mixed = known.flat_map(arc => List.filled(1 + rng.below(3), arc))
+  var mixed = as_arcs(known).flat_map(arc => List.filled(1 + rng.below(3), arc))
   rng.shuffle(edit mixed)
-  expect orient_with(graph, mixed) == orient_with(graph, known)
-  expect find_orderings_with(graph, mixed) == find_orderings_with(graph, known)
+  expect orient_with(graph, mixed) == orient_with(graph, as_arcs(known))
+  expect find_orderings_with(graph, mixed) == find_orderings_with(graph, as_arcs(known))
 }
 
 // Looks up the first free choice until none is left. No arc may ever be settled the wrong way.

@@ -2,6 +2,7 @@
 
 import hiddenorder { Arc, Graph, find_orderings, orient }
 import random
+import ./inputs { NodeCount }
 import ./model { Pairs }
 
 // All that a caller can see of the answers, in a form that can be compared.
@@ -48,8 +49,6 @@ fn common_answer(size: Size, pairs: Pairs, edit rng: random.Rng) -> Answer {
   expect found(mixed) == answer
   answer
 }
-
-type NodeCount = Int where 0 <= it <= 140
 
 test "the order doesn't depend on how the pairs are listed" (size: NodeCount, seed: u64) {
   var rng = random.new(seed)

@@ -1,6 +1,7 @@
 import hiddenorder { Graph, find_orderings }
 import random
 import ./arcs { as_pairs }
+import ./inputs { NodeCount }
 import ./model { Pairs }
 
 type Outcome = two_orderings | order_only | contradiction
@@ -75,8 +76,6 @@ test "every graph of six nodes gets an answer that checks" {
   for number in 0..(1 << 15) { seen.add(outcome(6, model.numbered_graph(6, number))) }
   expect seen.size == 3
 }
-
-type NodeCount = Int where 0 <= it <= 140
 
 test "two hidden lists are always found" (size: NodeCount, seed: u64) {
   var rng = random.new(seed)

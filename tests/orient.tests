@@ -1,6 +1,7 @@
 import hiddenorder { Graph, orient }
 import random
 import ./arcs { as_pairs }
+import ./inputs { NodeCount }
 import ./model { Pairs }
 
 // Checks the answer by the model, and returns whether it was an orientation.
@@ -51,7 +52,6 @@ test "every graph of up to five nodes gets the answer that trying everything giv
   }
 }
 
-type NodeCount = Int where 0 <= it <= 140
 type ListCount = Int where 1 <= it <= 5
 
 test "a hidden order is always found" (size: NodeCount, lists: ListCount, seed: u64) {

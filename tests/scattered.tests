@@ -4,6 +4,7 @@
 import hiddenorder { Arc, Graph, GuidedOrientation, orient, orient_by_size, orient_with }
 import random
 import ./arcs { as_arcs, as_pairs }
+import ./inputs
 import ./model { Pairs }
 
 const paired_count = 120
@@ -27,12 +28,12 @@ fn lists_in(answer: GuidedOrientation) -> List<Pairs> {
   lists.map(arcs => as_pairs(arcs))
 }
 
-type KnownCount = Int where 0 <= it <= 4
+type FewKnown = Int where 0 <= it <= 4
 
-test "scattered nodes get the same answers" (seed: u64, count: KnownCount, has_stray_pairs: Bool) {
+test "scattered nodes get the same answers" (seed: u64, count: FewKnown, has_stray_pairs: Bool) {
   set_time_limit(120s)
   var rng = random.new(seed)
-  var pairs = model.nested_orders(model.shuffled_nodes(paired_count, edit rng), edit rng)
+  var pairs = inputs.nested_pairs(paired_count, edit rng)
   if has_stray_pairs { pairs.append(model.ring(9)) }
   known = model.random_directions(pairs, count, edit rng)
   numbers = model.shuffled_nodes(node_count, edit rng)[..paired_count].sorted()

@@ -6,6 +6,7 @@ import hiddenorder {
 import random
 import ./arcs { as_arcs, as_pairs }
 import ./findings { check_finding }
+import ./inputs { KnownCount, NodeCount }
 import ./model { Pairs, random_directions }
 
 type Outcome = all_by_size | some_against_size | contradiction | clash
@@ -111,16 +112,10 @@ test "sizes can be as far apart as two Ints" {
   expect outcome(3, model.ring(3), [], sizes) is :all_by_size
 }
 
-type NodeCount = Int where 0 <= it <= 140
-type KnownCount = Int where 0 <= it <= 40
-
 test "sizes give what the README's steps give" (size: NodeCount, count: KnownCount, seed: u64) {
   set_time_limit(120s)
   var rng = random.new(seed)
-  pairs = model.nested_orders(model.shuffled_nodes(size, edit rng), edit rng)
-  var truth = model.renumbered(size, model.order_by_hand(size, pairs), edit rng)
-  rng.shuffle(edit truth)
-  known = copy truth.first_items(count)
+  (truth, known) = inputs.with_true_directions(size, count, edit rng)
   sizes = random_sizes(size, edit rng)
   graph = Graph(size, truth)
   answer = orient_by_size(graph, as_arcs(known), sizes)
@@ -140,10 +135,10 @@ test "equal sizes give the same answer as no sizes" (
   seed: u64,
 ) {
   var rng = random.new(seed)
-  pairs = model.nested_orders(model.shuffled_nodes(size, edit rng), edit rng)
+  (pairs, known) = inputs.with_any_directions(size, count, edit rng)
   graph = Graph(size, pairs)
-  known = as_arcs(random_directions(pairs, count, edit rng))
-  expect orient_by_size(graph, known, List.filled(size, same)) == orient_with(graph, known)
+  expect orient_by_size(graph, as_arcs(known), List.filled(size, same))
+    == orient_with(graph, as_arcs(known))
 }
 
 // Pairs each folder of a random tree with all that hold it, which are numbered before it.
