@@ -1,4 +1,5 @@
-// Known directions give what trying every order gives.
+// Known directions give what trying every order gives. The worked examples are in
+// known_cases.tests.
 
 import hiddenorder { Arc, Graph, find_orderings_with, orient, orient_with }
 import random

@@ -3,22 +3,9 @@
 import hiddenorder { Arc, Graph, find_orderings, find_orderings_with, orient_with }
 import ./arcs { as_arcs }
 import ./model { Pairs }
+import ./printed { Printed, printed_with }
 
 const path: Pairs = [(0, 1), (1, 2), (2, 3)]
-
-// An answer as it prints.
-data Printed { order: Text, settled: Text, free: Text, lists: Text }
-
-fn printed(size: Size, pairs: Pairs, known: Pairs) -> Printed {
-  :two_orderings(order, certainty, lists) =
-    find_orderings_with(Graph(size, pairs), as_arcs(known)) else panic("it has two lists")
-  Printed {
-    order: "{order.arcs()}",
-    settled: "{certainty.settled_arcs()}",
-    free: "{certainty.free_choices}",
-    lists: "{lists.first} {lists.second}",
-  }
-}
 
 fn all_settled(order: Str, lists: Str) -> Printed {
   Printed { order, settled: order, free: "[]", lists }
@@ -32,9 +19,9 @@ fn clash(size: Size, pairs: Pairs, known: Pairs) -> List<List<Arc>> {
 }
 
 test "one known direction settles a path, and without it nothing is settled" {
-  expect printed(4, path, [(1, 0)])
+  expect printed_with(4, path, [(1, 0)])
     == all_settled("[1->0, 1->2, 3->2]", lists: "[1, 0, 3, 2] [3, 1, 2, 0]")
-  expect printed(4, path, []) == Printed {
+  expect printed_with(4, path, []) == Printed {
     order: "[0->1, 2->1, 2->3]",
     settled: "[]",
     free: "[0->1]",
@@ -43,23 +30,23 @@ test "one known direction settles a path, and without it nothing is settled" {
 }
 
 test "two steps settle the third side of a triangle" {
-  expect printed(3, model.ring(3), [(2, 0)]) == Printed {
+  expect printed_with(3, model.ring(3), [(2, 0)]) == Printed {
     order: "[0->1, 2->0, 2->1]",
     settled: "[2->0]",
     free: "[0->1]",
     lists: "[2, 0, 1] [2, 0, 1]",
   }
 
-  expect printed(3, model.ring(3), [(2, 1), (1, 0)])
+  expect printed_with(3, model.ring(3), [(2, 1), (1, 0)])
     == all_settled("[1->0, 2->0, 2->1]", lists: "[2, 1, 0] [2, 1, 0]")
 }
 
 test "looking up the one free choice settles five folders" {
   folders: Pairs = [(0, 1), (0, 2), (0, 3), (0, 4), (1, 3), (1, 4)]
-  guessed = printed(5, folders, [(2, 0)])
+  guessed = printed_with(5, folders, [(2, 0)])
   expect guessed.order == "[1->0, 1->3, 1->4, 2->0, 3->0, 4->0]"
   expect guessed.settled == "[1->0, 2->0, 3->0, 4->0]" and guessed.free == "[1->3]"
-  expect printed(5, folders, [(2, 0), (3, 1)])
+  expect printed_with(5, folders, [(2, 0), (3, 1)])
     == all_settled("[1->0, 2->0, 3->0, 3->1, 4->0, 4->1]", lists: "[3, 4, 1, 2, 0] [2, 4, 3, 1, 0]")
 }
 
@@ -70,7 +57,7 @@ test "known directions that lead to both ways of one edge clash" {
 
 test "known directions that lead to a loop of three clash, however they're listed" {
   pairs = model.missing_pairs(6, [(0, 1), (2, 3), (4, 5)])
-  rising = printed(6, pairs, [(0, 2), (3, 4)])
+  rising = printed_with(6, pairs, [(0, 2), (3, 4)])
   expect rising.order == "{as_arcs(pairs.sorted())}" and rising.settled == rising.order
 
   chains = clash(6, pairs, [(0, 2), (3, 4), (5, 1)])

@@ -1,8 +1,7 @@
-// Sizes direct the guesses, as far as an order allows, and change nothing else.
+// Sizes direct the guesses, as far as an order allows, and change nothing else. The worked examples
+// are in size_cases.tests.
 
-import hiddenorder {
-  Arc, BadSizes, Certainty, Graph, find_orderings_by_size, orient_by_size, orient_with,
-}
+import hiddenorder { Certainty, Graph, find_orderings_by_size, orient_by_size, orient_with }
 import random
 import ./arcs { as_arcs, as_pairs }
 import ./findings { check_finding }
@@ -86,28 +85,7 @@ test "graphs of three to seven nodes, with sizes and a few known directions" {
   expect seen.size == 4
 }
 
-test "a guess goes against the sizes where following them would leave two steps with no edge" {
-  path = Graph(3, [(0, 1), (1, 2)])
-  :transitive(order, certainty) = orient_by_size(path, [], each([1, 2, 3], [5, 5, 5], [1, 5, 5]))
-    else panic("a path has an order")
-  expect "{order.arcs()} {certainty.free_choices}" == "[0->1, 2->1] [0->1]"
-}
-
-test "a tie gives way where following it would turn a real difference over" {
-  :transitive(order, certainty) =
-    orient_by_size(Graph(3, [(0, 1), (1, 2)]), [], [5, 5, 9]) else panic("a path has an order")
-  expect "{order.arcs()} {certainty.free_choices}" == "[1->0, 1->2] [1->0]"
-}
-
-test "a guess goes against the sizes where following them would close a loop with a known direction" {
-  triangle = Graph(3, model.ring(3))
-  :transitive(order, certainty) = orient_by_size(triangle, as_arcs([(0, 2)]), [30, 20, 10])
-    else panic("one direction can't clash")
-  expect "{order.arcs()} {certainty.free_choices}" == "[0->2, 1->0, 1->2] [1->0]"
-  expect "{certainty.settled_arcs()}" == "[0->2]"
-}
-
-test "sizes can be as far apart as two Ints" {
+test "the most extreme sizes give what trying every order gives" {
   sizes = [Int.max_value(), Int.min_value(), 0]
   expect outcome(3, model.ring(3), [], sizes) is :all_by_size
 }
@@ -176,22 +154,4 @@ test "one stale size leaves a tree of 3,000 folders the right way up" {
   :transitive(order, _) =
     orient_by_size(Graph(3_000, truth), [], bytes) else panic("real folders have an order")
   expect order.arcs().count(arc => bytes[arc.from] > bytes[arc.to]) == 1
-}
-
-test "too few or too many sizes are refused, after a bad direction and before a clash" {
-  count = each(0, 2, 4)
-  sizes = List.filled(count, 7)
-  path = Graph(3, [(0, 1), (1, 2)])
-  expect orient_by_size(path, [], sizes) fails BadSizes { size_count: count, node_count: 3 }
-  expect orient_by_size(path, as_arcs([(0, 1), (1, 0)]), sizes) fails BadSizes {
-    size_count: count,
-    node_count: 3,
-  }
-
-  expect orient_by_size(path, as_arcs([(0, 2)]), sizes) fails :no_edge(0, Arc { from: 0, to: 2 })
-}
-
-test "refused sizes print with both counts" {
-  expect "{BadSizes { size_count: 3, node_count: 5 }}" == "got 3 sizes for 5 nodes"
-  expect "{BadSizes { size_count: 1, node_count: 0 }}" == "got 1 size for 0 nodes"
 }
