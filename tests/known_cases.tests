@@ -64,6 +64,25 @@ test "known directions that lead to a loop of three clash, however they're liste
   expect chains.size == 3 and chains == clash(6, pairs, [(5, 1), (3, 4), (5, 1), (0, 2)])
 }
 
+// Each node of a full ranking is known to precede the next, and the last to precede the first.
+// Going by 1 is a short way round that loop.
+fn loop_with_shortcuts(size: Size) -> Pairs { model.ring(size) + [(0, 2), (1, size - 1)] }
+
+test "a clash needn't be the shortest one" {
+  known = loop_with_shortcuts(5)
+  expect "{clash(5, model.all_pairs(5), known)}" == "[[0->2], [2->3], [3->4], [4->0]]"
+  shorter: List<Pairs> = [[(0, 1)], [(1, 4)], [(4, 0)]]
+  expect Graph(5, model.all_pairs(5)).is_clash(as_arcs(known), shorter.map(as_arcs))
+}
+
+test "a clash can have 999 chains where three would do" {
+  pairs = model.all_pairs(1_000)
+  known = loop_with_shortcuts(1_000)
+  expect clash(1_000, pairs, known).size == 999
+  shorter: List<Pairs> = [[(0, 1)], [(1, 999)], [(999, 0)]]
+  expect Graph(1_000, pairs).is_clash(as_arcs(known), shorter.map(as_arcs))
+}
+
 test "a contradiction comes before a clash, and a refusal before both" {
   ring = Graph(5, model.ring(5))
   :contradiction(chain) = orient_with(ring, as_arcs([(0, 1), (1, 0)])) else panic("it has no order")

@@ -172,3 +172,56 @@ test "sizes can be as far apart as two Ints" {
     lists: "[1, 2, 0] [1, 2, 0]",
   }
 }
+
+const two_branches: Pairs = [(0, 1), (0, 2), (0, 3), (0, 4), (1, 3), (2, 4)]
+const branch_sizes: List<Int> = [90, 40, 40, 10, 10]
+
+test "each of two branches has a free choice of its own" {
+  expect printed_by_size(two_branches, [], branch_sizes) == Printed {
+    order: "[1->0, 2->0, 3->0, 3->1, 4->0, 4->2]",
+    settled: "[]",
+    free: "[1->0, 3->1, 4->2]",
+    lists: "[3, 1, 4, 2, 0] [4, 2, 3, 1, 0]",
+  }
+}
+
+test "a false pair turns a branch over, with true sizes and no contradiction" {
+  expect printed_by_size(two_branches + [(3, 4)], [], branch_sizes) == Printed {
+    order: "[1->0, 2->0, 2->4, 3->0, 3->1, 3->4, 4->0]",
+    settled: "[]",
+    free: "[1->0, 3->1]",
+    lists: "[3, 1, 2, 4, 0] [2, 3, 4, 1, 0]",
+  }
+}
+
+test "a known direction settles only its own part of the graph" {
+  pairs: Pairs = [(0, 1), (2, 3)]
+  sizes = [9, 1, 8, 2, -7]
+  expect printed_by_size(pairs, [(0, 1)], sizes) == Printed {
+    order: "[0->1, 3->2]",
+    settled: "[0->1]",
+    free: "[3->2]",
+    lists: "[0, 1, 3, 2, 4] [4, 3, 2, 0, 1]",
+  }
+
+  :two_orderings(_, _, lists) =
+    find_orderings_by_size(Graph(5, pairs), as_arcs([(0, 1)]), sizes) else panic("it has two lists")
+  expect lists.coordinates().map(point => (Int(point.x), Int(point.y)))
+    == [(0, 3), (1, 4), (3, 2), (2, 1), (4, 0)]
+}
+
+test "sizes don't direct the missing edges" {
+  expect printed_by_size([], [], [3, 2, 1])
+    == Printed { order: "[]", settled: "[]", free: "[]", lists: "[0, 1, 2] [2, 1, 0]" }
+}
+
+test "one known direction settles a ring of six against all of its sizes" {
+  :order_only(order, certainty, chain) = find_orderings_by_size(
+    Graph(6, model.ring(6)),
+    as_arcs([(0, 1)]),
+    [7, 1, 8, 2, 9, 3],
+  ) else panic("it has only an order")
+  expect "{order.arcs()}" == "[0->1, 0->5, 2->1, 2->3, 4->3, 4->5]"
+  expect certainty.settled_arcs() == order.arcs() and certainty.free_choices.is_empty()
+  expect "{chain}" == "[1->4, 0->4, 0->3, 0->2, 5->2, 5->1, 4->1]"
+}
