@@ -1,7 +1,10 @@
 // Times the package on large graphs of several shapes, and checks each answer's kind and size.
 // Pass a whole number to make each graph that many times larger.
 
-import hiddenorder { Arc, Graph }
+import hiddenorder {
+  Arc, BadDirection, BadSizes, Graph, find_orderings, find_orderings_by_size, find_orderings_with,
+  orient, orient_by_size, orient_with,
+}
 import ./shapes { Pairs, apart, hubs, nested, random_sizes, ring, rising_pairs, shuffled }
 
 fn main() {
@@ -26,24 +29,34 @@ fn main() {
   time_loop(dense.size)
 }
 
-fn time_order(shape: Str, size: Size, pairs: Pairs) {
+// Makes the Graph, runs one call on it, and prints how long the two took.
+fn timed<T: Owned>(
+  call: Str,
+  shape: Str,
+  size: Size,
+  pairs: Pairs,
+  run: fn(Graph) -> T fails BadDirection | BadSizes,
+) -> T {
   start = Clock.monotonic()
-  :transitive(order) = hiddenorder.orient(Graph.new(size, pairs)) else panic("no order was found")
-  report("orient", shape, size, pairs, start)
+  answer = run(Graph.new(size, pairs))
+  elapsed = Clock.monotonic() - start
+  Console.print("{call}, {shape}: {size} nodes and {pairs.size} pairs in {elapsed.ms()} ms")
+  answer
+}
+
+fn time_order(shape: Str, size: Size, pairs: Pairs) {
+  plain = timed("orient", shape, size, pairs, graph => orient(graph))
+  :transitive(order) = plain else panic("no order was found")
   if order.arcs().size != pairs.size { panic("an edge was lost or invented") }
 
   known = mirror_of_half(order.arcs())
-  restart = Clock.monotonic()
-  :transitive(kept, _) =
-    hiddenorder.orient_with(Graph.new(size, pairs), known) else panic("the mirror wasn't kept")
-  report("orient_with", shape, size, pairs, restart)
+  guided = timed("orient_with", shape, size, pairs, graph => orient_with(graph, known))
+  :transitive(kept, _) = guided else panic("the mirror wasn't kept")
   if not known.all(arc => kept.precedes(arc.from, arc.to)) { panic("a direction was lost") }
 
   sizes = random_sizes(size)
-  last_start = Clock.monotonic()
-  :transitive(sized, _) =
-    hiddenorder.orient_by_size(Graph.new(size, pairs), [], sizes) else panic("sizes lost the order")
-  report("orient_by_size", shape, size, pairs, last_start)
+  by_size = timed("orient_by_size", shape, size, pairs, graph => orient_by_size(graph, [], sizes))
+  :transitive(sized, _) = by_size else panic("sizes lost the order")
   check_largest_difference(sized.arcs(), sizes)
 }
 
@@ -63,37 +76,35 @@ fn time_loop(size: Size) {
   nodes = shuffled(size)
   pairs = rising_pairs(nodes.sorted())
   known = ring(size).map(((a, b)) => Arc { from: nodes[a], to: nodes[b] })
-  start = Clock.monotonic()
-  graph = Graph.new(size, pairs)
-  :clash(chains) = hiddenorder.orient_with(graph, known) else panic("a loop was kept")
-  report("orient_with", "a loop of directions", size, pairs, start)
-  if chains.size != size or not graph.is_clash(known, chains) { panic("the clash is wrong") }
+  answer =
+    timed("orient_with", "a loop of directions", size, pairs, graph => orient_with(graph, known))
+  :clash(chains) = answer else panic("a loop was kept")
+  if chains.size != size or not Graph.new(size, pairs).is_clash(known, chains) {
+    panic("the clash is wrong")
+  }
 }
 
 fn time_odd_ring(size: Size) {
   pairs = ring(size)
-  start = Clock.monotonic()
-  graph = Graph.new(size, pairs)
-  :contradiction(chain) = hiddenorder.orient(graph) else panic("an odd ring was oriented")
-  report("orient", "an odd ring", size, pairs, start)
-  if chain.size != size + 1 or not graph.is_contradiction(chain) { panic("the chain is wrong") }
+  answer = timed("orient", "an odd ring", size, pairs, graph => orient(graph))
+  :contradiction(chain) = answer else panic("an odd ring was oriented")
+  if chain.size != size + 1 or not Graph.new(size, pairs).is_contradiction(chain) {
+    panic("the chain is wrong")
+  }
 }
 
 fn time_lists(shape: Str, size: Size, pairs: Pairs) {
-  start = Clock.monotonic()
-  finding = hiddenorder.find_orderings(Graph.new(size, pairs))
-  :two_orderings(order, lists) = finding else panic("no lists were found")
-  report("find_orderings", shape, size, pairs, start)
+  plain = timed("find_orderings", shape, size, pairs, graph => find_orderings(graph))
+  :two_orderings(order, lists) = plain else panic("no lists were found")
   agreements =
     rising_pairs(lists.coordinates().sorted_by(point => point.x).map(point => Int(point.y)))
   if agreements.size != pairs.size { panic("the lists agree on the wrong number of pairs") }
 
   known = mirror_of_half(order.arcs())
-  restart = Clock.monotonic()
-  :two_orderings(_, _, guided) = hiddenorder.find_orderings_with(Graph.new(size, pairs), known)
-    else panic("no lists were found for the mirror")
-  report("find_orderings_with", shape, size, pairs, restart)
-  points = guided.coordinates()
+  guided =
+    timed("find_orderings_with", shape, size, pairs, graph => find_orderings_with(graph, known))
+  :two_orderings(_, _, kept) = guided else panic("no lists were found for the mirror")
+  points = kept.coordinates()
   if not known.all(
     arc => points[arc.from].x < points[arc.to].x and points[arc.from].y < points[arc.to].y
   ) {
@@ -101,17 +112,13 @@ fn time_lists(shape: Str, size: Size, pairs: Pairs) {
   }
 
   sizes = random_sizes(size)
-  last_start = Clock.monotonic()
-  :two_orderings(sized, _, _) = hiddenorder.find_orderings_by_size(
-    Graph.new(size, pairs),
-    [],
-    sizes,
-  ) else panic("sizes lost the lists")
-  report("find_orderings_by_size", shape, size, pairs, last_start)
+  by_size = timed(
+    "find_orderings_by_size",
+    shape,
+    size,
+    pairs,
+    graph => find_orderings_by_size(graph, [], sizes),
+  )
+  :two_orderings(sized, _, _) = by_size else panic("sizes lost the lists")
   check_largest_difference(sized.arcs(), sizes)
-}
-
-fn report(call: Str, shape: Str, size: Size, pairs: Pairs, start: MonotonicTime) {
-  elapsed = Clock.monotonic() - start
-  Console.print("{call}, {shape}: {size} nodes and {pairs.size} pairs in {elapsed.ms()} ms")
 }
