@@ -202,7 +202,7 @@ Your `stet release` or `stet prove` repeats the proofs that your calls rely on. 
 - The answers that this page shows, and how a `BadPair`, a `BadDirection`, a `BadSizes` and an `Arc` print.
 - That a program which makes these calls can be released from an empty cache. test/release.sh releases one that makes all six, and fails if any proof needs a long search there. slow/release_each.sh does the same for each call alone.
 - How time and memory grow. test/growth.stet counts the work and the heap bytes at two sizes, on eleven shapes of graph for `Graph.new`, `orient`, `orient_with` and `orient_by_size`, and on three for the calls that find two lists. The sizes that it gives the nodes are random. It fails if either grows over 30% more than "Size" allows. Another shape could do worse, and the times in the table are only measured.
-- That the numbering makes little difference to the work for a graph with many triangles. The same script moves whole groups of 64 nodes about in three such graphs, and allows 30% more work. It scatters the nodes of five singly, and allows 2.6 times the work and memory. slow/scattered.stet times the 3,000 nodes among 192,000, and allows five times as long. The other figures in "Scattered numbers" were measured once.
+- That the numbering makes little difference to the work for a graph with many triangles. test/renumbering.stet moves whole groups of 64 nodes about in three such graphs, and allows 30% more work. It scatters the nodes of five singly, and allows 2.6 times the work and memory. slow/scattered.stet times the 3,000 nodes among 192,000, and allows five times as long. The other figures in "Scattered numbers" were measured once.
 - That spreading a graph's nodes out, in the same sequence, gives the very same chain or clash. The rules above fix the rest of the answer.
 
 The tests also check the answers against a plain model of the rules, for every graph of up to six nodes and for random ones of up to 140. With known directions, they compare them with trying every order, for every graph of up to four nodes with every set of directions, and for random ones of up to seven. They do the same with sizes, for every way that those of up to four nodes can compare, and for random sizes and directions on up to seven.

@@ -1,15 +1,11 @@
 // Checks what README.md says about how time and memory grow. Each shape of graph is tried at two
-// sizes under `stet eval --cost`, which counts work and heap bytes, so a busy machine can't change
-// the result. The counts include making the pairs and the Graph.
-//
-// It also checks that graphs with many triangles cost about the same wherever their nodes fall in
-// the numbering, even if they're scattered singly among many others.
+// sizes. The costs include making the pairs and the Graph.
 
-import exec
 import hiddenorder { Arc, Graph }
 import random
 import tasks
-import ./shapes { Layout, Pairs }
+import ./cost { Cost }
+import ./shapes { Pairs }
 
 // How much more each unit of a graph may cost at the larger size. It allows for binary searches,
 // and for lists whose spare room differs.
@@ -115,83 +111,6 @@ pub fn finds_lists(shape: Shape, size: Size) -> Bool {
   hiddenorder.find_orderings(Graph.new(size, shape.pairs(size))) is :two_orderings(_, _)
 }
 
-pub fn finds_lists_in_wrappers(size: Size, first_wrapper: Size) -> Bool {
-  graph = Graph.new(size, shapes.wrapped(size, first_wrapper))
-  hiddenorder.find_orderings(graph) is :two_orderings(_, _)
-}
-
-// Half of the nodes have no pairs. Each bit of `gaps` puts 64 of those before one group of 64
-// others, and the rest come last.
-fn graph_with_gaps(shape: Shape, size: Size, gaps: u16) -> Graph {
-  numbers = shapes.numbers_with_gaps(size, gaps)
-  Graph.new(2 * size, shape.pairs(size).map(((a, b)) => (numbers[a], numbers[b])))
-}
-
-pub fn orients_with_gaps(shape: Shape, size: Size, gaps: u16) -> Bool {
-  hiddenorder.orient(graph_with_gaps(shape, size, gaps)) is :transitive(_)
-}
-
-pub fn marks_guesses_with_gaps(shape: Shape, size: Size, gaps: u16) -> Bool {
-  hiddenorder.orient_with(graph_with_gaps(shape, size, gaps), []) is :transitive(_, _)
-}
-
-// Graphs with many triangles, which are numbered so that paired nodes are near each other.
-type Crowd =
-  | one_ranking
-  | random_points
-  | many_rankings
-  | rankings_in_a_folder
-  | overlapping_rankings
-
-const crowd_node_count = 32_768
-
-fn Crowd.pairs(self) -> Pairs {
-  match self {
-    :one_ranking => rankings(count: 1, size: 512, step: 512)
-    :random_points => shapes.rising_pairs(shapes.shuffled(512))
-    :many_rankings => rankings(count: 16, size: 192, step: 192)
-    :rankings_in_a_folder => rankings(count: 16, size: 192, step: 192)
-      + List.filled_by(crowd_node_count - 1, node => (Int(node), crowd_node_count - 1))
-    :overlapping_rankings => rankings(count: 24, size: 192, step: 96)
-  }
-}
-
-// Groups whose nodes are all paired. Each starts `step` nodes after the one before.
-fn rankings(count: Size, size: Size, step: Size) -> Pairs {
-  var pairs: Pairs = []
-  for at in 0..count {
-    pairs.append(shapes.clique(List.filled_by(size, i => at * step + i)))
-  }
-
-  pairs
-}
-
-pub fn orients_crowd(crowd: Crowd, layout: Layout) -> Bool {
-  numbers = layout.numbers(crowd_node_count)
-  graph = Graph.new(numbers.size, crowd.pairs().map(((a, b)) => (numbers[a], numbers[b])))
-  hiddenorder.orient(graph) is :transitive(_)
-    and hiddenorder.orient_by_size(graph, [], shapes.random_sizes(numbers.size))
-      is :transitive(_, _)
-}
-
-data Cost { work: Int, bytes: Int }
-
-fn measure(line: Str) -> Cost {
-  run = exec.run(exec.any_command(["stet", "eval", "test/growth.stet", "--cost", line]))
-  output = (run.unchecked_output + run.error).utf8_lossy()
-  if run.code() != 0 or not output.contains("=> true") { panic("{line} went wrong: {output}") }
-  Cost {
-    work: number_before(output, " units of work"),
-    bytes: number_before(output, " bytes of heap"),
-  }
-}
-
-fn number_before(output: Str, unit: Str) -> Int {
-  (before, _) = output.cut_text(unit)
-  (_, number) = before.cut_last(' ')
-  number?.to_int() else panic("no number comes before \"{unit}\" in: {output}")
-}
-
 // What the README lets a call cost, apart from a constant factor.
 fn orient_allowance(shape: Shape, size: Size) -> Cost {
   nodes_and_edges = size + shape.pairs(size).size
@@ -200,91 +119,40 @@ fn orient_allowance(shape: Shape, size: Size) -> Cost {
 
 fn lists_allowance(size: Size) -> Cost { Cost { work: size * size * size, bytes: size * size } }
 
-data Run { cost: Cost, allowance: Cost }
-
-// Returns whether the costs grew no faster than their allowances.
-fn keeps_pace(title: Str, small: Run, large: Run) -> Bool {
-  work = 100 * large.cost.work * small.allowance.work / (small.cost.work * large.allowance.work)
-  bytes =
-    100 * large.cost.bytes * small.allowance.bytes / (small.cost.bytes * large.allowance.bytes)
-  is_ok = work <= allowed_percent and bytes <= allowed_percent
-  verdict = if is_ok { "ok" } else { "FAILED" }
-  Console.print("{verdict}: {title}: work {work}%, memory {bytes}%")
-  is_ok
+// Measures one of the calls above. `more` is the text of any arguments that follow the size.
+fn measure(call: Str, shape: Shape, size: Size, more: Str = "") -> Cost {
+  cost.measure("test/growth.stet", "{call}(:{shape.name}, {size}{more})")
 }
 
-fn orient_run(call: Str, shape: Shape, size: Size) -> Run {
-  Run { cost: measure("{call}(:{shape.name}, {size})"), allowance: orient_allowance(shape, size) }
-}
-
-// There are at most two known directions for each pair, so the same allowance covers them.
-fn guided_run(shape: Shape, size: Size, knowledge: Knowledge) -> Run {
-  Run {
-    cost: measure("orients_with(:{shape.name}, {size}, :{knowledge.name})"),
-    allowance: orient_allowance(shape, size),
-  }
-}
-
-fn lists_run(call: Str, shape: Shape, size: Size) -> Run {
-  Run { cost: measure("{call}(:{shape.name}, {size})"), allowance: lists_allowance(size) }
-}
-
-// Returns whether a graph cost about as much with its nodes numbered another way.
-fn costs_the_same(title: Str, plain: Cost, renumbered: Cost) -> Bool {
-  allowance = Cost { work: 1, bytes: 1 }
-  keeps_pace(title, Run { cost: plain, allowance }, Run { cost: renumbered, allowance })
-}
-
-// Tries a gap at the start, in the middle, before every group, and in random places.
-fn ignores_gaps(call: Str, shape: Shape) -> Bool {
-  var rng = random.new(1)
-  layouts = [0x0001, 0x0100, 0xffff] + List.filled_by(3, _ => rng.below(1 << 16))
-  plain = cost_with_gaps(call, shape, 0)
-  results = layouts.map(
-    gaps => costs_the_same(
-      "{call}, {shape.name}, gaps {gaps.hex(4)}",
-      plain,
-      cost_with_gaps(call, shape, gaps),
-    )
+// Returns whether a call's cost grew no faster than its allowance.
+fn keeps_pace(
+  call: Str,
+  shape: Shape,
+  small: Size,
+  large: Size,
+  allowance: fn(Size) -> Cost,
+  more: Str = "",
+) -> Bool {
+  // This compares each cost divided by its own allowance, without rounding.
+  cost.is_within(
+    "{call}, {shape.name}{more}",
+    measure(call, shape, large, more).times(allowance(small)),
+    base: measure(call, shape, small, more).times(allowance(large)),
+    most_percent: allowed_percent,
   )
-  not results.has(false)
 }
 
-fn cost_with_gaps(call: Str, shape: Shape, gaps: Int) -> Cost {
-  measure("{call}(:{shape.name}, 1_024, {gaps})")
-}
-
-// Regrouping the nodes may cost as much again as all the rest, and `allowed_percent` comes on top.
-fn ignores_scattering(crowd: Crowd) -> Bool {
-  plain = measure("orients_crowd(:{crowd.name}, :first)")
-  results = [Layout.random, :every_64th].map(layout => {
-    scattered = measure("orients_crowd(:{crowd.name}, :{layout.name})")
-    keeps_pace(
-      "{crowd.name}, {layout.name}, against twice its cost when numbered first",
-      Run { cost: plain, allowance: Cost { work: 1, bytes: 1 } },
-      Run { cost: scattered, allowance: Cost { work: 2, bytes: 2 } },
-    )
-  })
-
-  not results.has(false)
+fn order_keeps_pace(call: Str, shape: Shape, more: Str = "") -> Bool {
+  keeps_pace(call, shape, shape.small, shape.large, size => orient_allowance(shape, size), more)
 }
 
 // Tries each call that finds an order.
 fn orders_keep_pace(shape: Shape) -> Bool {
-  var results = List<Bool>()
-  for call in ["orients", "orients_by_size"] {
-    small = orient_run(call, shape, shape.small)
-    results.push(keeps_pace("{call}, {shape.name}", small, orient_run(call, shape, shape.large)))
-  }
+  var results = ["orients", "orients_by_size"].map(call => order_keeps_pace(call, shape))
 
+  // There are at most two known directions for each pair, so the same allowance covers them.
   for knowledge in Knowledge.all {
-    results.push(
-      keeps_pace(
-        "orient_with, {shape.name}, {knowledge.name}",
-        guided_run(shape, shape.small, knowledge),
-        guided_run(shape, shape.large, knowledge),
-      )
-    )
+    results.push(order_keeps_pace("orients_with", shape, ", :{knowledge.name}"))
   }
 
   not results.has(false)
@@ -294,19 +162,9 @@ fn main() -> u8 {
   var results = tasks.map(Shape.all, max_tasks: 3, shape => orders_keep_pace(shape))
   for shape in [Shape.no_edges, :folders, :full_ranking] {
     for call in ["finds_lists", "finds_lists_with", "finds_lists_by_size"] {
-      small = lists_run(call, shape, 256)
-      results.push(keeps_pace("{call}, {shape.name}", small, lists_run(call, shape, 1_024)))
+      results.push(keeps_pace(call, shape, small: 256, large: 1_024, allowance: lists_allowance))
     }
   }
 
-  wrappers_last = measure("finds_lists_in_wrappers(1_024, 960)")
-  wrappers_first = measure("finds_lists_in_wrappers(1_024, 0)")
-  results.push(costs_the_same("find_orderings, wrappers first", wrappers_last, wrappers_first))
-  for shape in [Shape.full_ranking, :random_points] {
-    results.push(ignores_gaps("orients_with_gaps", shape))
-    results.push(ignores_gaps("marks_guesses_with_gaps", shape))
-  }
-
-  results.append(tasks.map(Crowd.all, max_tasks: 3, crowd => ignores_scattering(crowd)))
   if results.has(false) { 1 } else { 0 }
 }
