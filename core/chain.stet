@@ -65,54 +65,6 @@ pub spec fn contradicts(graph: Graph, chain: [Arc]) -> Bool {
     and chain[chain.size - 1].to == chain[0].from
 }
 
-// Every edge points exactly one way, nothing else points, and two steps imply a direct edge.
-pub spec fn is_transitive_orientation(graph: Graph, points: fn(Int, Int) -> Bool) -> Bool {
-  (every a: Int, b: Int { graph.joins(a, b) == (points(a, b) or points(b, a)) })
-    and (every a: Int, b: Int { not (points(a, b) and points(b, a)) })
-    and every a: Int, b: Int, c: Int {
-      if points(a, b) and points(b, c) { points(a, c) }
-    }
-}
-
-pub spec fn can_be_oriented(graph: Graph) -> Bool {
-  any arcs: List<Arc> {
-    is_transitive_orientation(graph, (from, to) => arcs.has(Arc { from, to }))
-  }
-}
-
-// Whether the edge a–b comes before c–d, when edges are sorted by their lower node and then by
-// their higher one.
-pub spec fn is_earlier_edge(a: Int, b: Int, c: Int, d: Int) -> Bool {
-  min(a, b) < min(c, d) or min(a, b) == min(c, d) and max(a, b) < max(c, d)
-}
-
-// At the first edge where two orientations differ, `points` goes from the lower node to the higher.
-pub spec fn is_preferred(points: fn(Int, Int) -> Bool, other: fn(Int, Int) -> Bool) -> Bool {
-  every a: Int, b: Int {
-    if points(a, b) and not other(a, b) and agree_before(points, other, a, b) { a < b }
-  }
-}
-
-pub spec fn agree_before(
-  points: fn(Int, Int) -> Bool,
-  other: fn(Int, Int) -> Bool,
-  a: Int,
-  b: Int,
-) -> Bool {
-  every c: Int, d: Int {
-    if is_earlier_edge(c, d, a, b) { points(c, d) == other(c, d) }
-  }
-}
-
-// `points` is preferred to every transitive orientation of the graph.
-pub spec fn comes_first(graph: Graph, points: fn(Int, Int) -> Bool) -> Bool {
-  every arcs: List<Arc> {
-    if is_transitive_orientation(graph, (from, to) => arcs.has(Arc { from, to })) {
-      is_preferred(points, (from, to) => arcs.has(Arc { from, to }))
-    }
-  }
-}
-
 pub proof fn rules_out_arcs(graph: Graph, chain: [Arc]) {
   require contradicts(graph, chain)
 

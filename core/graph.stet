@@ -1,6 +1,6 @@
 // An undirected graph, whose edges are the pairs that are known to be comparable.
 
-part chain, known, sizes, proofs/loops
+part chain, known, sizes, terms/orders, terms/preference, proofs/loops
 
 import ./arc_set { ArcSet, row_has }
 import ./node_set { NodeSet, same_members_are_identical }

@@ -72,20 +72,6 @@ pub fn Graph.is_clash(self, known: [Arc], chains: [List<Arc>]) -> Bool {
 
 // The claims are written in these terms.
 
-pub spec fn has_arc(arcs: [Arc], from: Int, to: Int) -> Bool { arcs.has(Arc { from, to }) }
-
-pub spec fn keeps(arcs: [Arc], known: [Arc]) -> Bool {
-  every arc in known { arcs.has(arc) }
-}
-
-pub spec fn have_same_arcs(one: [Arc], other: [Arc]) -> Bool {
-  keeps(one, other) and keeps(other, one)
-}
-
-pub spec fn are_edges(graph: Graph, arcs: [Arc]) -> Bool {
-  every arc in arcs { graph.joins(arc.from, arc.to) }
-}
-
 pub spec fn is_sorted_without_repeats(arcs: [Arc]) -> Bool {
   every j in 0..arcs.size {
     every i in 0..j {
@@ -112,24 +98,6 @@ pub spec fn is_first_bad_direction(graph: Graph, known: [Arc], at: Int, arc: Arc
     and known[at] == arc
     and not graph.joins(arc.from, arc.to)
     and are_edges(graph, known[..at])
-}
-
-pub spec fn is_order(graph: Graph, arcs: [Arc]) -> Bool {
-  is_transitive_orientation(graph, (from, to) => arcs.has(Arc { from, to }))
-}
-
-// The arcs are an order that keeps the known directions.
-pub spec fn fits(graph: Graph, known: [Arc], arcs: [Arc]) -> Bool {
-  is_order(graph, arcs) and keeps(arcs, known)
-}
-
-pub spec fn can_be_kept(graph: Graph, known: [Arc]) -> Bool {
-  any arcs: List<Arc> { fits(graph, known, arcs) }
-}
-
-// Some order that keeps the known directions points from a to b.
-pub spec fn can_point(graph: Graph, known: [Arc], a: Int, b: Int) -> Bool {
-  any arcs: List<Arc> { fits(graph, known, arcs) and has_arc(arcs, a, b) }
 }
 
 pub spec fn is_chain_from_known(graph: Graph, known: [Arc], chain: [Arc]) -> Bool {

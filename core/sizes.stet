@@ -70,15 +70,6 @@ fn rank_key(smaller: Int, larger: Int) -> Int {
 
 // The claims are written in these terms.
 
-// a has the smaller size. Without sizes, or between equal ones, it's the lower node.
-pub spec fn is_smaller(sizes: [Int]?, a: Int, b: Int) -> Bool {
-  if sizes is some(given) and 0 <= a < given.size and 0 <= b < given.size {
-    given[a] < given[b] or given[a] == given[b] and a < b
-  } else {
-    a < b
-  }
-}
-
 pub spec fn has_size_for_each(graph: Graph, sizes: [Int]?) -> Bool {
   if sizes is some(given) { given.size == graph.node_count() }
 }
@@ -89,63 +80,6 @@ pub spec fn gives_both_counts(problem: BadSizes, graph: Graph, sizes: [Int]) -> 
 
 pub spec fn is_guess(graph: Graph, sizes: [Int]?, arc: Arc) -> Bool {
   graph.joins(arc.from, arc.to) and is_smaller(sizes, arc.from, arc.to)
-}
-
-// Without sizes, every edge is a tie.
-pub spec fn difference(sizes: [Int]?, a: Int, b: Int) -> Int {
-  if sizes is some(given) and 0 <= a < given.size and 0 <= b < given.size {
-    max(given[a], given[b]) - min(given[a], given[b])
-  } else {
-    0
-  }
-}
-
-// The edge a–b has a larger difference than c–d, or it has the same and is earlier.
-pub spec fn ranks_before(sizes: [Int]?, a: Int, b: Int, c: Int, d: Int) -> Bool {
-  difference(sizes, a, b) > difference(sizes, c, d)
-    or difference(sizes, a, b) == difference(sizes, c, d) and is_earlier_edge(a, b, c, d)
-}
-
-pub spec fn is_ranked(sizes: [Int]?, arcs: [Arc]) -> Bool {
-  every j in 0..arcs.size {
-    every i in 0..j {
-      ranks_before(sizes, arcs[i].from, arcs[i].to, arcs[j].from, arcs[j].to)
-    }
-  }
-}
-
-pub spec fn is_sorted_by_edge(arcs: [Arc]) -> Bool {
-  every j in 0..arcs.size {
-    every i in 0..j {
-      is_earlier_edge(arcs[i].from, arcs[i].to, arcs[j].from, arcs[j].to)
-    }
-  }
-}
-
-// At the first edge in the ranking where two orientations differ, `points` goes from the smaller
-// node to the larger.
-pub spec fn is_preferred_by(
-  sizes: [Int]?,
-  points: fn(Int, Int) -> Bool,
-  other: fn(Int, Int) -> Bool,
-) -> Bool {
-  every a: Int, b: Int {
-    if points(a, b) and not other(a, b) and agree_above(sizes, points, other, a, b) {
-      is_smaller(sizes, a, b)
-    }
-  }
-}
-
-pub spec fn agree_above(
-  sizes: [Int]?,
-  points: fn(Int, Int) -> Bool,
-  other: fn(Int, Int) -> Bool,
-  a: Int,
-  b: Int,
-) -> Bool {
-  every c: Int, d: Int {
-    if ranks_before(sizes, c, d, a, b) { points(c, d) == other(c, d) }
-  }
 }
 
 // Each arc that isn't settled goes from the smaller node to the larger.
