@@ -6,8 +6,8 @@
 
 part of orientation
 
-// About this many guesses are made while a row loads from memory.
-const guesses_ahead = 8
+// About this many hints are tried while a row loads from memory.
+const hints_ahead = 8
 
 pub type GuidedOrientation =
   | transitive(order: Order, certainty: Certainty)
@@ -138,37 +138,37 @@ fn Search.order_by_size(take self, graph: Graph, sizes: [Int], known: ProofOnly<
   claim result.orients(graph)
   claim any arcs: List<Arc> { is_ranked_order(graph, known, sizes, result, arcs) }
 
-  guesses = ranked_guesses(graph, sizes)
+  hints = ranked_hints(graph, sizes)
 
   // No order that fits reverses a settled arc.
   proof starts_ranking(graph, known, sizes, @trail.arcs)
-  for at, guess in guesses {
+  for at, hint in hints {
     invariant @matches(graph) and is_consistent(graph, @trail.arcs) and keeps(@trail.arcs, known)
     invariant went_by_rank(graph, known, sizes, @trail.arcs)
-    invariant directs_each(@trail.arcs, guesses[..at])
+    invariant directs_each(@trail.arcs, hints[..at])
 
-    @prefetch(guesses[at..])
-    prove graph.joins(guess.from, guess.to)
-    if @has_taken(guess) or @has_taken(guess.reversed()) { continue }
+    @prefetch(hints[at..])
+    prove graph.joins(hint.from, hint.to)
+    if @has_taken(hint) or @has_taken(hint.reversed()) { continue }
     spec taken = @trail.arcs
-    proof is_next_in_ranking(graph, sizes, guesses, taken, at)
-    @add_with_implied(graph, guess)
-    proof keeps_ranking(graph, known, sizes, taken, guess, @trail.arcs)
+    proof is_next_in_ranking(graph, sizes, hints, taken, at)
+    @add_with_implied(graph, hint)
+    proof keeps_ranking(graph, known, sizes, taken, hint, @trail.arcs)
   }
 
   spec all = @trail.arcs
-  proof ends_ranking(graph, sizes, guesses, all)
+  proof ends_ranking(graph, sizes, hints, all)
   order = Order { later: take @unused_into }
   prove is_ranked_order(graph, known, sizes, order, all)
   order
 }
 
 // The ranking jumps all over the graph, so in a large one most of the time would go on waiting for
-// memory. This starts loading the rows of guesses that are a little way ahead.
+// memory. This starts loading the rows of hints that are a little way ahead.
 fn Search.prefetch(self, coming: [Arc]) {
-  if coming.size <= 2 * guesses_ahead { return }
-  soon = coming[guesses_ahead]
-  later = coming[2 * guesses_ahead]
+  if coming.size <= 2 * hints_ahead { return }
+  soon = coming[hints_ahead]
+  later = coming[2 * hints_ahead]
   @unused_from.prefetch(soon.from, later.from)
   @unused_from.prefetch(soon.to, later.to)
   @unused_into.prefetch(soon.from, later.from)
@@ -351,7 +351,9 @@ pub spec fn Order.follows_sizes_if_possible(
   known: [Arc],
   sizes: [Int]?,
 ) -> Bool {
-  if can_guess_by(graph, known, sizes) { guesses_by(graph, known, sizes, (a, b) => @points(a, b)) }
+  if can_follow_sizes(graph, known, sizes) {
+    guesses_follow_sizes(graph, known, sizes, (a, b) => @points(a, b))
+  }
 }
 
 // If some order has no guess from a larger size to a smaller, this one has none either.

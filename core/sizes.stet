@@ -17,36 +17,36 @@ pub fn check_sizes(graph: Graph, sizes: [Int]) fails BadSizes {
   }
 }
 
-// Returns a guess for each edge, with the largest differences in size first.
-pub fn ranked_guesses(graph: Graph, sizes: [Int]) -> List<Arc> {
+// Returns the hint for each edge, with the largest differences in size first.
+pub fn ranked_hints(graph: Graph, sizes: [Int]) -> List<Arc> {
   proved require sizes.size == graph.node_count()
-  claim every arc: Arc { result.has(arc) == is_guess(graph, sizes, arc) }
+  claim every arc: Arc { result.has(arc) == is_hint(graph, sizes, arc) }
   claim is_ranked(sizes, result)
 
   // The sort is stable, so equal differences stay in the sequence of their edges.
-  var guesses = guesses_by_edge(graph, sizes)
-  guesses.sort_by_int(arc => rank_key(sizes[arc.from], sizes[arc.to]))
-  guesses
+  var hints = hints_by_edge(graph, sizes)
+  hints.sort_by_int(arc => rank_key(sizes[arc.from], sizes[arc.to]))
+  hints
 }
 
 // Points each edge from its smaller node to its larger one, or else from the lower to the higher.
-fn guesses_by_edge(graph: Graph, sizes: [Int]) -> List<Arc> {
+fn hints_by_edge(graph: Graph, sizes: [Int]) -> List<Arc> {
   proved require sizes.size == graph.node_count()
-  claim every arc: Arc { result.has(arc) == is_guess(graph, sizes, arc) }
+  claim every arc: Arc { result.has(arc) == is_hint(graph, sizes, arc) }
   claim is_sorted_by_edge(result)
 
-  var guesses = List<Arc>()
+  var hints = List<Arc>()
   for low in 0..graph.node_count() {
     invariant every arc: Arc {
-      guesses.has(arc) == (is_guess(graph, sizes, arc) and min(arc.from, arc.to) < low)
+      hints.has(arc) == (is_hint(graph, sizes, arc) and min(arc.from, arc.to) < low)
     }
 
     targets = graph.neighbors(low)
     for at, high in targets {
-      invariant is_sorted_by_edge(guesses)
+      invariant is_sorted_by_edge(hints)
       invariant every arc: Arc {
-        guesses.has(arc)
-          == (is_guess(graph, sizes, arc)
+        hints.has(arc)
+          == (is_hint(graph, sizes, arc)
             and (min(arc.from, arc.to) < low
               or min(arc.from, arc.to) == low
                 and (at == targets.size or max(arc.from, arc.to) < targets[at])))
@@ -54,11 +54,11 @@ fn guesses_by_edge(graph: Graph, sizes: [Int]) -> List<Arc> {
 
       if high < low { continue }
       rising = Arc { from: low, to: high }
-      guesses.push(if sizes[low] > sizes[high] { rising.reversed() } else { rising })
+      hints.push(if sizes[low] > sizes[high] { rising.reversed() } else { rising })
     }
   }
 
-  guesses
+  hints
 }
 
 // A difference can take all 64 bits, so this counts down from the largest Int.
@@ -78,29 +78,33 @@ pub spec fn gives_both_counts(problem: BadSizes, graph: Graph, sizes: [Int]) -> 
   problem.size_count == sizes.size and problem.node_count == graph.node_count()
 }
 
-pub spec fn is_guess(graph: Graph, sizes: [Int]?, arc: Arc) -> Bool {
-  graph.joins(arc.from, arc.to) and is_smaller(sizes, arc.from, arc.to)
+// A hint is an edge that's pointed by its sizes, whether or not any order can point it that way.
+pub spec fn is_hint(graph: Graph, sizes: [Int]?, arc: Arc) -> Bool {
+  graph.joins(arc.from, arc.to) and follows_sizes(sizes, arc.from, arc.to)
 }
 
 // Each arc that isn't settled goes from the smaller node to the larger.
-pub spec fn guesses_by(
+pub spec fn guesses_follow_sizes(
   graph: Graph,
   known: [Arc],
   sizes: [Int]?,
   points: fn(Int, Int) -> Bool,
 ) -> Bool {
   every a: Int, b: Int {
-    if points(a, b) and can_point(graph, known, b, a) { is_smaller(sizes, a, b) }
+    if points(a, b) and can_point(graph, known, b, a) { follows_sizes(sizes, a, b) }
   }
 }
 
-pub spec fn can_guess_by(graph: Graph, known: [Arc], sizes: [Int]?) -> Bool {
+pub spec fn can_follow_sizes(graph: Graph, known: [Arc], sizes: [Int]?) -> Bool {
   any arcs: List<Arc> {
-    fits(graph, known, arcs) and guesses_by(graph, known, sizes, (a, b) => has_arc(arcs, a, b))
+    fits(graph, known, arcs)
+      and guesses_follow_sizes(graph, known, sizes, (a, b) => has_arc(arcs, a, b))
   }
 }
 
-pub spec fn is_larger(sizes: [Int]?, a: Int, b: Int) -> Bool {
+// a->b goes from a larger size to a smaller. A tie never does, even one that doesn't follow the
+// sizes.
+pub spec fn goes_down(sizes: [Int]?, a: Int, b: Int) -> Bool {
   sizes is some(given) and 0 <= a < given.size and 0 <= b < given.size and given[a] > given[b]
 }
 
@@ -112,7 +116,7 @@ pub spec fn never_guesses_down(
   points: fn(Int, Int) -> Bool,
 ) -> Bool {
   every a: Int, b: Int {
-    if points(a, b) and can_point(graph, known, b, a) { not is_larger(sizes, a, b) }
+    if points(a, b) and can_point(graph, known, b, a) { not goes_down(sizes, a, b) }
   }
 }
 

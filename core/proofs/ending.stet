@@ -11,7 +11,7 @@ proof fn ends_with_first_order(graph: Graph, search: Search, order: Order) {
   claim order.orients(graph) and order.is_first_for(graph) and can_be_oriented(graph)
 
   // Every edge now has one direction, and the order of the choices rules out a cycle.
-  trails.is_settled_at_end(trail, graph)
+  trails.is_complete_at_end(trail, graph)
   trails.is_transitive(trail, graph)
   trails.shows_graph_has_order(trail, graph)
   trails.is_first(trail, graph)

@@ -26,7 +26,7 @@ proof fn first_difference_rises(
   a: Int,
   b: Int,
 ) {
-  require trail.is_justified(graph), trail.is_settled(graph), trail.chose_in_order(graph)
+  require trail.is_justified(graph), trail.is_complete(graph), trail.chose_in_order(graph)
   require is_transitive_orientation(graph, other)
   require trail.points(a, b), not other(a, b)
   require agree_before((from, to) => trail.points(from, to), other, a, b)
@@ -46,7 +46,7 @@ proof fn first_difference_rises(
 }
 
 proof fn is_preferred_to(trail: Trail, graph: Graph, other: fn(Int, Int) -> Bool) {
-  require trail.is_justified(graph), trail.is_settled(graph), trail.chose_in_order(graph)
+  require trail.is_justified(graph), trail.is_complete(graph), trail.chose_in_order(graph)
   require is_transitive_orientation(graph, other)
 
   claim is_preferred((from, to) => trail.points(from, to), other)
@@ -63,7 +63,7 @@ proof fn is_preferred_to(trail: Trail, graph: Graph, other: fn(Int, Int) -> Bool
 }
 
 pub proof fn is_first(trail: Trail, graph: Graph) {
-  require trail.is_justified(graph), trail.is_settled(graph), trail.chose_in_order(graph)
+  require trail.is_justified(graph), trail.is_complete(graph), trail.chose_in_order(graph)
 
   claim comes_first(graph, (from, to) => trail.points(from, to))
 

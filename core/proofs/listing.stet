@@ -67,7 +67,7 @@ proof fn same_guesses_are_possible(graph: Graph, known: [Arc], sorted: [Arc], si
     can_point(graph, known, a, b) == can_point(graph, sorted, a, b)
   }
 
-  claim if can_guess_by(graph, known, sizes) { can_guess_by(graph, sorted, sizes) }
+  claim if can_follow_sizes(graph, known, sizes) { can_follow_sizes(graph, sorted, sizes) }
   claim if can_avoid_guessing_down(graph, known, sizes) {
     can_avoid_guessing_down(graph, sorted, sizes)
   }

@@ -30,9 +30,9 @@ pub proof fn keeps_order(trail: Trail, before: Trail, graph: Graph, choice: Arc)
   }
 }
 
-pub proof fn is_settled_at_end(trail: Trail, graph: Graph) {
+pub proof fn is_complete_at_end(trail: Trail, graph: Graph) {
   require trail.is_justified(graph), trail.has_followed(graph, trail.arcs.size)
   require trail.has_reached(graph, graph.node_count())
 
-  claim trail.is_settled(graph)
+  claim trail.is_complete(graph)
 }

@@ -9,7 +9,7 @@
 part of trail
 
 // Each edge points one way, and no two steps lack a direct edge.
-pub spec fn Trail.is_settled(self, graph: Graph) -> Bool {
+pub spec fn Trail.is_complete(self, graph: Graph) -> Bool {
   (every a: Int, b: Int { graph.joins(a, b) == (@points(a, b) or @points(b, a)) })
     and (every a: Int, b: Int { not (@points(a, b) and @points(b, a)) })
     and every a: Int, b: Int, c: Int {
@@ -36,7 +36,7 @@ spec fn closes_cycle(trail: Trail, at: Int, corner: Int) -> Bool {
 }
 
 proof fn choice_closes_cycle(trail: Trail, graph: Graph, at: Int, corner: Int) {
-  require trail.is_justified(graph), trail.is_settled(graph), closes_cycle(trail, at, corner)
+  require trail.is_justified(graph), trail.is_complete(graph), closes_cycle(trail, at, corner)
   decreases at
 
   claim closes_cycle(trail, choice_behind(trail, at), corner)
@@ -45,7 +45,7 @@ proof fn choice_closes_cycle(trail: Trail, graph: Graph, at: Int, corner: Int) {
 }
 
 proof fn no_cycle_through(trail: Trail, graph: Graph, a: Int, b: Int, c: Int) {
-  require trail.is_justified(graph), trail.is_settled(graph), trail.chose_in_order(graph)
+  require trail.is_justified(graph), trail.is_complete(graph), trail.chose_in_order(graph)
   decreases max(a, 0)
 
   claim not (trail.points(a, b) and trail.points(b, c) and trail.points(c, a))
@@ -63,7 +63,7 @@ proof fn no_cycle_through(trail: Trail, graph: Graph, a: Int, b: Int, c: Int) {
 }
 
 pub proof fn is_transitive(trail: Trail, graph: Graph) {
-  require trail.is_justified(graph), trail.is_settled(graph), trail.chose_in_order(graph)
+  require trail.is_justified(graph), trail.is_complete(graph), trail.chose_in_order(graph)
 
   claim every a: Int, b: Int, c: Int {
     if trail.points(a, b) and trail.points(b, c) { trail.points(a, c) }

@@ -24,7 +24,7 @@ spec fn outranks(graph: Graph, sizes: [Int]?, taken: [Arc], guess: Arc, arc: Arc
   opaque
 
   taken.has(guess)
-    and is_smaller(sizes, guess.from, guess.to)
+    and follows_sizes(sizes, guess.from, guess.to)
     and directs_above(graph, sizes, taken, guess)
     and not ranks_before(sizes, arc.from, arc.to, guess.from, guess.to)
 }
@@ -62,14 +62,14 @@ proof fn starts_ranking(graph: Graph, known: [Arc], sizes: [Int]?, taken: [Arc])
   claim went_by_rank(graph, known, sizes, taken)
 }
 
-proof fn is_next_in_ranking(graph: Graph, sizes: [Int]?, guesses: [Arc], taken: [Arc], at: Int) {
-  require every arc: Arc { guesses.has(arc) == is_guess(graph, sizes, arc) }
-  require is_ranked(sizes, guesses), 0 <= at < guesses.size, directs_each(taken, guesses[..at])
+proof fn is_next_in_ranking(graph: Graph, sizes: [Int]?, hints: [Arc], taken: [Arc], at: Int) {
+  require every arc: Arc { hints.has(arc) == is_hint(graph, sizes, arc) }
+  require is_ranked(sizes, hints), 0 <= at < hints.size, directs_each(taken, hints[..at])
 
-  claim directs_above(graph, sizes, taken, guesses[at])
+  claim directs_above(graph, sizes, taken, hints[at])
 
   prove every a: Int, b: Int {
-    if graph.joins(a, b) and ranks_before(sizes, a, b, guesses[at].from, guesses[at].to) {
+    if graph.joins(a, b) and ranks_before(sizes, a, b, hints[at].from, hints[at].to) {
       has_arc(taken, a, b) or has_arc(taken, b, a)
     }
   }
@@ -84,7 +84,7 @@ proof fn still_outranks(
   guess: Arc,
   arc: Arc,
 ) {
-  require is_smaller(sizes, guess.from, guess.to), directs_above(graph, sizes, taken, guess)
+  require follows_sizes(sizes, guess.from, guess.to), directs_above(graph, sizes, taken, guess)
   require is_consistent(graph, after), keeps(after, taken), after.has(guess), after.has(arc)
   require not taken.has(arc) or not ranks_before(sizes, arc.from, arc.to, guess.from, guess.to)
 
@@ -124,7 +124,7 @@ proof fn keeps_ranking(
   after: [Arc],
 ) {
   require went_by_rank(graph, known, sizes, taken), adds_choice(graph, taken, guess, after)
-  require is_smaller(sizes, guess.from, guess.to), directs_above(graph, sizes, taken, guess)
+  require follows_sizes(sizes, guess.from, guess.to), directs_above(graph, sizes, taken, guess)
 
   claim went_by_rank(graph, known, sizes, after)
 
@@ -146,9 +146,9 @@ proof fn keeps_ranking(
   }
 }
 
-proof fn ends_ranking(graph: Graph, sizes: [Int]?, guesses: [Arc], taken: [Arc]) {
-  require every arc: Arc { guesses.has(arc) == is_guess(graph, sizes, arc) }
-  require is_consistent(graph, taken), directs_each(taken, guesses)
+proof fn ends_ranking(graph: Graph, sizes: [Int]?, hints: [Arc], taken: [Arc]) {
+  require every arc: Arc { hints.has(arc) == is_hint(graph, sizes, arc) }
+  require is_consistent(graph, taken), directs_each(taken, hints)
 
   claim is_order(graph, taken)
 
@@ -258,7 +258,7 @@ proof fn is_first_in_ranking(
           a,
           b,
         ) {
-      is_smaller(sizes, a, b)
+      follows_sizes(sizes, a, b)
     }
   } by {
     // That guess ranks no later than a–b. Nor is it earlier, since the orders agree on those.
@@ -284,8 +284,8 @@ proof fn other_goes_against_sizes(
   require fits(graph, known, other), taken.has(arc), not other.has(arc)
   require taken.size <= 1 << 48, other.size <= 1 << 48
 
-  claim not guesses_by(graph, known, sizes, (a, b) => has_arc(other, a, b))
-  claim if is_larger(sizes, arc.from, arc.to) {
+  claim not guesses_follow_sizes(graph, known, sizes, (a, b) => has_arc(other, a, b))
+  claim if goes_down(sizes, arc.from, arc.to) {
     not never_guesses_down(graph, known, sizes, (a, b) => has_arc(other, a, b))
   }
 
@@ -294,8 +294,8 @@ proof fn other_goes_against_sizes(
     if outranks(graph, sizes, taken, guess, arc) and not other.has(guess) {
       has_arc(other, guess.to, guess.from)
         and can_point(graph, known, guess.from, guess.to)
-        and not is_smaller(sizes, guess.to, guess.from)
-        and if is_larger(sizes, arc.from, arc.to) { is_larger(sizes, guess.to, guess.from) }
+        and not follows_sizes(sizes, guess.to, guess.from)
+        and if goes_down(sizes, arc.from, arc.to) { goes_down(sizes, guess.to, guess.from) }
     }
   }
 }
@@ -314,11 +314,11 @@ proof fn follows_sizes_if_any_order_does(
 
   prove every other: List<Arc>, a: Int, b: Int {
     if fits(graph, known, other) and order.points(a, b) and can_point(graph, known, b, a) {
-      (if guesses_by(graph, known, sizes, (from, to) => has_arc(other, from, to)) {
-        is_smaller(sizes, a, b)
+      (if guesses_follow_sizes(graph, known, sizes, (from, to) => has_arc(other, from, to)) {
+        follows_sizes(sizes, a, b)
       })
         and if never_guesses_down(graph, known, sizes, (from, to) => has_arc(other, from, to)) {
-          not is_larger(sizes, a, b)
+          not goes_down(sizes, a, b)
         }
     }
   } by {

@@ -40,8 +40,9 @@ pub spec fn is_ranked(sizes: [Int]?, arcs: [Arc]) -> Bool {
   }
 }
 
-// a has the smaller size. Without sizes, or between equal ones, it's the lower node.
-pub spec fn is_smaller(sizes: [Int]?, a: Int, b: Int) -> Bool {
+// a->b goes from the smaller size to the larger. Without sizes, or between equal ones, it goes from
+// the lower node to the higher.
+pub spec fn follows_sizes(sizes: [Int]?, a: Int, b: Int) -> Bool {
   if sizes is some(given) and 0 <= a < given.size and 0 <= b < given.size {
     given[a] < given[b] or given[a] == given[b] and a < b
   } else {
@@ -58,7 +59,7 @@ pub spec fn is_preferred_by(
 ) -> Bool {
   every a: Int, b: Int {
     if points(a, b) and not other(a, b) and agree_above(sizes, points, other, a, b) {
-      is_smaller(sizes, a, b)
+      follows_sizes(sizes, a, b)
     }
   }
 }
