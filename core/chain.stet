@@ -70,9 +70,7 @@ pub proof fn rules_out_arcs(graph: Graph, chain: [Arc]) {
 
   claim not can_be_oriented(graph)
 
-  prove every arcs: List<Arc> {
-    not is_transitive_orientation(graph, (from, to) => arcs.has(Arc { from, to }))
-  } by {
+  prove every arcs: List<Arc> { not is_order(graph, arcs) } by {
     rules_out_orientation(graph, chain, (from, to) => arcs.has(Arc { from, to }))
   }
 }

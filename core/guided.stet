@@ -337,11 +337,8 @@ pub spec fn is_answer(
 }
 
 pub spec fn Order.is_first_keeping(self, graph: Graph, known: [Arc], sizes: [Int]?) -> Bool {
-  (every arc in known { @points(arc.from, arc.to) }) and every arcs: List<Arc> {
-    if fits(graph, known, arcs) {
-      is_preferred_by(sizes, (a, b) => @points(a, b), (from, to) => arcs.has(Arc { from, to }))
-    }
-  }
+  (every arc in known { @points(arc.from, arc.to) })
+    and comes_first(graph, known, sizes, (a, b) => @points(a, b))
 }
 
 // If all the guesses of some order follow the sizes, so do all of this one's.

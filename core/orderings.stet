@@ -103,7 +103,7 @@ pub spec fn Orderings.disagree(self, a: Int, b: Int) -> Bool {
 
 // The lists direct the missing edges in the first of all the ways that fit.
 pub spec fn Orderings.are_first_for(self, complement: Graph) -> Bool {
-  comes_first(complement, (a, b) => @disagree(a, b))
+  comes_first(complement, [], none, (a, b) => @disagree(a, b))
 }
 
 // Two lists of all the nodes agree on just the pairs that are the graph's edges.

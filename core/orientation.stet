@@ -16,12 +16,12 @@ part proofs/ending
 
 import ./arc_set { ArcSet }
 import ./graph {
-  Arc, Graph, agree_above, are_edges, can_avoid_guessing_down, can_be_kept, can_be_oriented,
+  Arc, Graph, agree_before, are_edges, can_avoid_guessing_down, can_be_kept, can_be_oriented,
   can_follow_sizes, can_point, clash_rules_out_orders, clashes, comes_first, contradicts, fits,
   ranked_hints, guesses_follow_sizes, has_arc, has_size_for_each, have_same_arcs,
   is_chain_from_known, is_earlier_edge, is_forced, is_hint, goes_down, is_order, is_ranked,
-  is_sorted_by_edge, is_preferred_by, follows_sizes, is_sorted_without_repeats,
-  is_transitive_orientation, keeps, meets, never_guesses_down, ranks_before, rules_out_arcs,
+  is_sorted_by_edge, follows_sizes, is_sorted_without_repeats, is_transitive_orientation, keeps,
+  meets, never_guesses_down, ranks_before, rules_out_arcs,
 }
 import ./partial {
   adds_choice, has_all_forced, is_at_or_before, is_consistent, is_implied, is_open, leads_to, spans,
@@ -218,7 +218,7 @@ pub spec fn Order.orients(self, graph: Graph) -> Bool {
 
 // Of all the orders that fit, this is the one that points its earliest edges from lower to higher.
 pub spec fn Order.is_first_for(self, graph: Graph) -> Bool {
-  comes_first(graph, (a, b) => @points(a, b))
+  comes_first(graph, [], none, (a, b) => @points(a, b))
 }
 
 // The sets of unused arcs agree with the trail, which has no arc twice.

@@ -29,7 +29,7 @@ proof fn first_difference_rises(
   require trail.is_justified(graph), trail.is_complete(graph), trail.chose_in_order(graph)
   require is_transitive_orientation(graph, other)
   require trail.points(a, b), not other(a, b)
-  require agree_before((from, to) => trail.points(from, to), other, a, b)
+  require agree_before(none, (from, to) => trail.points(from, to), other, a, b)
 
   claim a < b
 
@@ -49,12 +49,12 @@ proof fn is_preferred_to(trail: Trail, graph: Graph, other: fn(Int, Int) -> Bool
   require trail.is_justified(graph), trail.is_complete(graph), trail.chose_in_order(graph)
   require is_transitive_orientation(graph, other)
 
-  claim is_preferred((from, to) => trail.points(from, to), other)
+  claim is_preferred(none, (from, to) => trail.points(from, to), other)
 
   prove every a: Int, b: Int {
     if trail.points(a, b)
         and not other(a, b)
-        and agree_before((from, to) => trail.points(from, to), other, a, b) {
+        and agree_before(none, (from, to) => trail.points(from, to), other, a, b) {
       a < b
     }
   } by {
@@ -65,11 +65,15 @@ proof fn is_preferred_to(trail: Trail, graph: Graph, other: fn(Int, Int) -> Bool
 pub proof fn is_first(trail: Trail, graph: Graph) {
   require trail.is_justified(graph), trail.is_complete(graph), trail.chose_in_order(graph)
 
-  claim comes_first(graph, (from, to) => trail.points(from, to))
+  claim comes_first(graph, [], none, (from, to) => trail.points(from, to))
 
   prove every arcs: List<Arc> {
-    if is_transitive_orientation(graph, (from, to) => arcs.has(Arc { from, to })) {
-      is_preferred((from, to) => trail.points(from, to), (from, to) => arcs.has(Arc { from, to }))
+    if is_order(graph, arcs) {
+      is_preferred(
+        none,
+        (from, to) => trail.points(from, to),
+        (from, to) => arcs.has(Arc { from, to }),
+      )
     }
   } by {
     is_preferred_to(trail, graph, (from, to) => arcs.has(Arc { from, to }))

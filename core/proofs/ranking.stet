@@ -251,7 +251,7 @@ proof fn is_first_in_ranking(
     if fits(graph, known, other)
         and order.points(a, b)
         and not has_arc(other, a, b)
-        and agree_above(
+        and agree_before(
           sizes,
           (from, to) => order.points(from, to),
           (from, to) => other.has(Arc { from, to }),

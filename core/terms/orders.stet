@@ -30,9 +30,7 @@ pub spec fn is_order(graph: Graph, arcs: [Arc]) -> Bool {
 }
 
 pub spec fn can_be_oriented(graph: Graph) -> Bool {
-  any arcs: List<Arc> {
-    is_transitive_orientation(graph, (from, to) => arcs.has(Arc { from, to }))
-  }
+  any arcs: List<Arc> { is_order(graph, arcs) }
 }
 
 // The arcs are an order that keeps the known directions.

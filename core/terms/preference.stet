@@ -1,5 +1,6 @@
 // The claims' terms for which order comes first when several fit. The edges are ranked, and the
-// first one where two orders differ decides between them.
+// first one where two orders differ decides between them. A call without sizes passes none, which
+// ranks the edges by node number and prefers each from its lower node to its higher.
 
 part of graph
 
@@ -50,21 +51,21 @@ pub spec fn follows_sizes(sizes: [Int]?, a: Int, b: Int) -> Bool {
   }
 }
 
-// At the first edge in the ranking where two orientations differ, `points` goes from the smaller
-// node to the larger.
-pub spec fn is_preferred_by(
+// At the first edge in the ranking where two orientations differ, `points` follows the sizes.
+pub spec fn is_preferred(
   sizes: [Int]?,
   points: fn(Int, Int) -> Bool,
   other: fn(Int, Int) -> Bool,
 ) -> Bool {
   every a: Int, b: Int {
-    if points(a, b) and not other(a, b) and agree_above(sizes, points, other, a, b) {
+    if points(a, b) and not other(a, b) and agree_before(sizes, points, other, a, b) {
       follows_sizes(sizes, a, b)
     }
   }
 }
 
-pub spec fn agree_above(
+// They agree on each edge that ranks before a–b.
+pub spec fn agree_before(
   sizes: [Int]?,
   points: fn(Int, Int) -> Bool,
   other: fn(Int, Int) -> Bool,
@@ -76,29 +77,16 @@ pub spec fn agree_above(
   }
 }
 
-// At the first edge where two orientations differ, `points` goes from the lower node to the higher.
-pub spec fn is_preferred(points: fn(Int, Int) -> Bool, other: fn(Int, Int) -> Bool) -> Bool {
-  every a: Int, b: Int {
-    if points(a, b) and not other(a, b) and agree_before(points, other, a, b) { a < b }
-  }
-}
-
-pub spec fn agree_before(
+// `points` is preferred to every order that keeps the known directions.
+pub spec fn comes_first(
+  graph: Graph,
+  known: [Arc],
+  sizes: [Int]?,
   points: fn(Int, Int) -> Bool,
-  other: fn(Int, Int) -> Bool,
-  a: Int,
-  b: Int,
 ) -> Bool {
-  every c: Int, d: Int {
-    if is_earlier_edge(c, d, a, b) { points(c, d) == other(c, d) }
-  }
-}
-
-// `points` is preferred to every transitive orientation of the graph.
-pub spec fn comes_first(graph: Graph, points: fn(Int, Int) -> Bool) -> Bool {
   every arcs: List<Arc> {
-    if is_transitive_orientation(graph, (from, to) => arcs.has(Arc { from, to })) {
-      is_preferred(points, (from, to) => arcs.has(Arc { from, to }))
+    if fits(graph, known, arcs) {
+      is_preferred(sizes, points, (from, to) => arcs.has(Arc { from, to }))
     }
   }
 }
