@@ -114,7 +114,7 @@ pub fn orient_with(graph: Graph, known: [Arc]) -> GuidedOrientation fails BadDir
   claim if graphs.can_be_kept(graph, known) { succeeds and result is :transitive(_, _) }
 
   sorted = graphs.checked_directions(graph, known)
-  answer = orientation.orient_with(graph, sorted, sizes: none)
+  answer = orientation.orient_guided(graph, sorted, sizes: none)
   proof orientation.holds_for_any_listing(graph, known, sorted, none, answer)
   answer
 }
@@ -190,7 +190,7 @@ pub fn orient_by_size(graph: Graph, known: [Arc], sizes: [Int]) -> GuidedOrienta
 
   sorted = graphs.checked_directions(graph, known)
   graphs.check_sizes(graph, sizes)
-  answer = orientation.orient_with(graph, sorted, sizes)
+  answer = orientation.orient_guided(graph, sorted, sizes)
   proof orientation.holds_for_any_listing(graph, known, sorted, sizes, answer)
   answer
 }

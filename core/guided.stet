@@ -1,4 +1,5 @@
-// Finds the first order that keeps some known directions.
+// Finds the first order that keeps some known directions. It settles all that those imply, and then
+// guesses at the rest, by node number or by the order that by_size.stet finds.
 //
 // Following what's forced isn't enough here, since known directions can lead to a cycle of three.
 // So this search also takes the direct edge beside any two steps. If the graph has an order at all,
@@ -6,37 +7,13 @@
 
 part of orientation
 
-// About this many hints are tried while a row loads from memory.
-const hints_ahead = 8
-
 pub type GuidedOrientation =
   | transitive(order: Order, certainty: Certainty)
   | contradiction(chain: List<Arc>)
   | clash(chains: List<List<Arc>>)
 
-// Says which of an order's arcs follow from the known directions, and where it guessed.
-//
-// An edge is a free choice if it could still point either way, given the known directions and the
-// order's directions on all earlier edges. They're listed by lower node, and then by higher.
-// `settled` is private because, unlike any Order that a caller gets, it may leave edges undirected.
-pub type Certainty { settled: Order, pub readonly free_choices: List<Arc> }
-
-// Whether every order that keeps the known directions has this arc.
-pub fn Certainty.is_settled(self, arc: Arc) -> Bool {
-  claim result == @settles(arc.from, arc.to)
-
-  @settled.precedes(arc.from, arc.to)
-}
-
-// Returns the settled arcs, sorted by `from` and then by `to`.
-pub fn Certainty.settled_arcs(self) -> List<Arc> {
-  claim every arc: Arc { result.has(arc) == @settles(arc.from, arc.to) }
-  claim is_sorted_without_repeats(result)
-
-  @settled.arcs()
-}
-
-pub fn orient_with(graph: Graph, known: [Arc], sizes: [Int]?) -> GuidedOrientation {
+// Does the work of both `orient_with` and `orient_by_size`, once their arguments have been checked.
+pub fn orient_guided(graph: Graph, known: [Arc], sizes: [Int]?) -> GuidedOrientation {
   proved require are_edges(graph, known) and is_sorted_without_repeats(known)
   proved require has_size_for_each(graph, sizes)
   claim if result is :transitive(order, certainty) {
@@ -127,52 +104,6 @@ fn Search.order_so_far(self, graph: Graph) -> Order {
   claim every a: Int, b: Int { result.points(a, b) == has_arc(@trail.arcs, a, b) }
 
   Order { later: graph.arcs().without(@unused_from) }
-}
-
-// Guesses at each edge that's still undirected, with the largest differences in size first. What a
-// guess implies is taken whatever the sizes say, or else two steps might have no direct edge.
-fn Search.order_by_size(take self, graph: Graph, sizes: [Int], known: ProofOnly<[Arc]>) -> Order {
-  proved require @matches(graph) and can_be_oriented(graph) and is_consistent(graph, @trail.arcs)
-  proved require keeps(@trail.arcs, known) and is_needed(graph, known, [], @trail.arcs)
-  proved require sizes.size == graph.node_count()
-  claim result.orients(graph)
-  claim any arcs: List<Arc> { is_ranked_order(graph, known, sizes, result, arcs) }
-
-  hints = ranked_hints(graph, sizes)
-
-  // No order that fits reverses a settled arc.
-  proof starts_ranking(graph, known, sizes, @trail.arcs)
-  for at, hint in hints {
-    invariant @matches(graph) and is_consistent(graph, @trail.arcs) and keeps(@trail.arcs, known)
-    invariant went_by_rank(graph, known, sizes, @trail.arcs)
-    invariant directs_each(@trail.arcs, hints[..at])
-
-    @prefetch(hints[at..])
-    prove graph.joins(hint.from, hint.to)
-    if @has_taken(hint) or @has_taken(hint.reversed()) { continue }
-    spec taken = @trail.arcs
-    proof is_next_in_ranking(graph, sizes, hints, taken, at)
-    @add_with_implied(graph, hint)
-    proof keeps_ranking(graph, known, sizes, taken, hint, @trail.arcs)
-  }
-
-  spec all = @trail.arcs
-  proof ends_ranking(graph, sizes, hints, all)
-  order = Order { later: take @unused_into }
-  prove is_ranked_order(graph, known, sizes, order, all)
-  order
-}
-
-// The ranking jumps all over the graph, so in a large one most of the time would go on waiting for
-// memory. This starts loading the rows of hints that are a little way ahead.
-fn Search.prefetch(self, coming: [Arc]) {
-  if coming.size <= 2 * hints_ahead { return }
-  soon = coming[hints_ahead]
-  later = coming[2 * hints_ahead]
-  @unused_from.prefetch(soon.from, later.from)
-  @unused_from.prefetch(soon.to, later.to)
-  @unused_into.prefetch(soon.from, later.from)
-  @unused_into.prefetch(soon.to, later.to)
 }
 
 // Directs each edge that's still undirected, by node number, and returns those choices. Each points
@@ -310,81 +241,5 @@ fn Search.add_implied_by(edit self, graph: Graph, cause: Size) {
   prove every a: Int, b: Int {
     @trail.points(a, b)
       == (middle.points(a, b) or b == arc.to and is_next(graph, before.arcs, arc, a, b))
-  }
-}
-
-// The claims are written in these terms.
-
-// The order keeps the known directions, it's the first that does, and its arcs are marked rightly.
-pub spec fn is_answer(
-  graph: Graph,
-  known: [Arc],
-  sizes: [Int]?,
-  order: Order,
-  certainty: Certainty,
-) -> Bool {
-  opaque
-
-  order.orients(graph)
-    and order.is_first_keeping(graph, known, sizes)
-    and order.follows_sizes_if_possible(graph, known, sizes)
-    and order.only_guesses_down_if_all_do(graph, known, sizes)
-    and certainty.has_settled_arcs(graph, known)
-    and order.has_free_choices(graph, known, certainty.free_choices)
-    and if sizes is none {
-      every arc in certainty.free_choices { arc.from < arc.to }
-    }
-}
-
-pub spec fn Order.is_first_keeping(self, graph: Graph, known: [Arc], sizes: [Int]?) -> Bool {
-  (every arc in known { @points(arc.from, arc.to) })
-    and comes_first(graph, known, sizes, (a, b) => @points(a, b))
-}
-
-// If all the guesses of some order follow the sizes, so do all of this one's.
-pub spec fn Order.follows_sizes_if_possible(
-  self,
-  graph: Graph,
-  known: [Arc],
-  sizes: [Int]?,
-) -> Bool {
-  if can_follow_sizes(graph, known, sizes) {
-    guesses_follow_sizes(graph, known, sizes, (a, b) => @points(a, b))
-  }
-}
-
-// If some order has no guess from a larger size to a smaller, this one has none either.
-pub spec fn Order.only_guesses_down_if_all_do(
-  self,
-  graph: Graph,
-  known: [Arc],
-  sizes: [Int]?,
-) -> Bool {
-  if can_avoid_guessing_down(graph, known, sizes) {
-    never_guesses_down(graph, known, sizes, (a, b) => @points(a, b))
-  }
-}
-
-pub spec fn Certainty.settles(self, a: Int, b: Int) -> Bool { @settled.points(a, b) }
-
-// An arc is called settled exactly when no order that keeps the known directions reverses it.
-pub spec fn Certainty.has_settled_arcs(self, graph: Graph, known: [Arc]) -> Bool {
-  every a: Int, b: Int {
-    @settles(a, b) == (graph.joins(a, b) and not can_point(graph, known, b, a))
-  }
-}
-
-pub spec fn Order.has_free_choices(self, graph: Graph, known: [Arc], choices: [Arc]) -> Bool {
-  is_sorted_by_edge(choices) and every arc: Arc {
-    choices.has(arc) == (@points(arc.from, arc.to) and @could_turn(graph, known, arc))
-  }
-}
-
-// Another order keeps the known directions, agrees on all earlier edges, and reverses this arc.
-pub spec fn Order.could_turn(self, graph: Graph, known: [Arc], arc: Arc) -> Bool {
-  any arcs: List<Arc> {
-    fits(graph, known, arcs) and has_arc(arcs, arc.to, arc.from) and every a: Int, b: Int {
-      if @points(a, b) and is_earlier_edge(a, b, arc.from, arc.to) { has_arc(arcs, a, b) }
-    }
   }
 }

@@ -6,7 +6,10 @@
 // graph.
 
 part guided
+part by_size
+part certainty
 part clash
+part terms/answers
 part proofs/implied
 part proofs/paths
 part proofs/certainty
