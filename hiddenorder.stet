@@ -6,6 +6,7 @@ pub module
 must not panic
 must terminate
 
+import ./core/arc
 import ./core/graph as graphs
 import ./core/orderings
 import ./core/orientation
@@ -14,7 +15,7 @@ pub type Graph = graphs.Graph
 pub type BadPair = graphs.BadPair
 pub type BadDirection = graphs.BadDirection
 pub type BadSizes = graphs.BadSizes
-pub type Arc = graphs.Arc
+pub type Arc = arc.Arc
 pub type Order = orientation.Order
 pub type Orientation = orientation.Orientation
 pub type GuidedOrientation = orientation.GuidedOrientation

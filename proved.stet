@@ -1,7 +1,8 @@
 // Rules that compare two calls of the package.
 
+import ./core/arc { Arc }
 import ./core/graph {
-  Arc, Graph, are_edges, have_same_arcs, same_directions_are_identical, same_edges_are_identical,
+  Graph, are_edges, have_same_arcs, same_directions_are_identical, same_edges_are_identical,
 }
 import ./hiddenorder {
   Certainty, find_orderings, find_orderings_by_size, find_orderings_with, orient, orient_by_size,

@@ -1,5 +1,6 @@
 // A set of arcs, kept as a row of targets for each node.
 
+import ./arc { Arc, is_sorted_without_repeats }
 import ./node_set { NodeSet, is_rising }
 import ./numbering { Numbering, has_only_nodes }
 
@@ -34,6 +35,14 @@ pub fn ArcSet.has(self, from: Size, to: Size) -> Bool {
   @rows[from].has(@numbering.place_of(to))
 }
 
+// Like `has`, but it returns false if either number isn't a node.
+pub fn ArcSet.contains(self, from: Int, to: Int) -> Bool {
+  proved require @ends_at_nodes()
+  claim result == @holds(from, to)
+
+  0 <= from < @node_count() and 0 <= to < @node_count() and @has(from, to)
+}
+
 pub fn ArcSet.remove(edit self, from: Size, to: Size) {
   require from < @node_count()
   claim @is_laid_out_like(old self)
@@ -58,6 +67,34 @@ pub fn ArcSet.compact(edit self, from: Size) {
 pub fn ArcSet.prefetch(self, soon: Int, later: Int) {
   if @rows.get(soon) is some(row) { row.prefetch() }
   @rows.prefetch(later)
+}
+
+// Returns each arc once, sorted by `from` and then by `to`.
+pub fn ArcSet.list(self) -> List<Arc> {
+  proved require @ends_at_nodes()
+  claim every arc: Arc { result.has(arc) == @holds(arc.from, arc.to) }
+  claim is_sorted_without_repeats(result)
+
+  var arcs = List<Arc>()
+  for from in 0..@node_count() {
+    invariant every arc: Arc {
+      arcs.has(arc) == (arc.from < from and @holds(arc.from, arc.to))
+    }
+
+    targets = @targets(from)
+    for at, to in targets {
+      invariant every arc: Arc {
+        arcs.has(arc)
+          == (@holds(arc.from, arc.to)
+            and (arc.from < from
+              or arc.from == from and (at == targets.size or arc.to < targets[at])))
+      }
+
+      arcs.push(Arc { from, to })
+    }
+  }
+
+  arcs
 }
 
 // Returns the nodes that one has an arc to, in rising order.
@@ -108,6 +145,12 @@ pub spec fn ArcSet.holds(self, from: Int, to: Int) -> Bool {
   opaque
 
   row_has(@rows, from, @numbering.place(to))
+}
+
+pub spec fn ArcSet.ends_at_nodes(self) -> Bool {
+  every a: Int, b: Int {
+    if @holds(a, b) { b < @node_count() }
+  }
 }
 
 // The two sets' rows can be compared block by block.

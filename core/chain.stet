@@ -2,15 +2,6 @@
 
 part of graph
 
-// An edge with a direction.
-pub data Arc { from: Int, to: Int }
-
-Arc is Shown {
-  fn text(self) -> Text { "{@from}->{@to}" }
-}
-
-pub fn Arc.reversed(self) -> Arc { Arc { from: @to, to: @from } }
-
 // Whether choosing one arc forces the other. They have to be edges that leave the same node, or
 // enter the same node, and whose other ends have no edge. If just one were reversed, they would
 // make two steps with no direct edge.

@@ -2,6 +2,7 @@
 
 part chain, known, sizes, terms/orders, terms/preference, proofs/loops
 
+import ./arc { Arc, is_sorted_without_repeats }
 import ./arc_set { ArcSet, row_has }
 import ./node_set { NodeSet, same_members_are_identical }
 

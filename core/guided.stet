@@ -33,7 +33,7 @@ pub fn orient_guided(graph: Graph, known: [Arc], sizes: [Int]?) -> GuidedOrienta
   }
 
   proof needed_arcs_are_settled(graph, known, search.trail.arcs)
-  settled = search.order_so_far(graph)
+  settled = search.taken_arcs(graph)
 
   // Free choices go by node number, so with sizes the order is found first, and then retraced.
   guide = if sizes is some(given) {
@@ -99,11 +99,12 @@ fn settle(graph: Graph, known: [Arc]) -> Settling {
 }
 
 // Returns the arcs that have been taken, which may leave some edges undirected.
-fn Search.order_so_far(self, graph: Graph) -> Order {
+fn Search.taken_arcs(self, graph: Graph) -> ArcSet {
   proved require @matches(graph) and are_edges(graph, @trail.arcs)
-  claim every a: Int, b: Int { result.points(a, b) == has_arc(@trail.arcs, a, b) }
+  claim every a: Int, b: Int { result.holds(a, b) == has_arc(@trail.arcs, a, b) }
+  claim result.ends_at_nodes()
 
-  Order { later: graph.arcs().without(@unused_from) }
+  graph.arcs().without(@unused_from)
 }
 
 // Directs each edge that's still undirected, by node number, and returns those choices. Each points

@@ -72,14 +72,6 @@ pub fn Graph.is_clash(self, known: [Arc], chains: [List<Arc>]) -> Bool {
 
 // The claims are written in these terms.
 
-pub spec fn is_sorted_without_repeats(arcs: [Arc]) -> Bool {
-  every j in 0..arcs.size {
-    every i in 0..j {
-      arcs[i].from < arcs[j].from or arcs[i].from == arcs[j].from and arcs[i].to < arcs[j].to
-    }
-  }
-}
-
 pub spec fn names_first_bad_direction(problem: BadDirection, graph: Graph, known: [Arc]) -> Bool {
   nodes = graph.node_count()
   match problem {

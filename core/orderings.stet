@@ -2,9 +2,8 @@
 
 part proofs/two_lists
 
-import ./graph {
-  Arc, Graph, comes_first, contradicts, is_transitive_orientation, rules_out_orientation,
-}
+import ./arc { Arc }
+import ./graph { Graph, comes_first, contradicts, is_transitive_orientation, rules_out_orientation }
 import ./orientation { Order }
 
 // Two lists of all the nodes. One node precedes another in both exactly when an edge points that

@@ -17,14 +17,15 @@ part proofs/ranking
 part proofs/listing
 part proofs/ending
 
+import ./arc { Arc, is_sorted_without_repeats }
 import ./arc_set { ArcSet }
 import ./graph {
-  Arc, Graph, agree_before, are_edges, can_avoid_guessing_down, can_be_kept, can_be_oriented,
+  Graph, agree_before, are_edges, can_avoid_guessing_down, can_be_kept, can_be_oriented,
   can_follow_sizes, can_point, clash_rules_out_orders, clashes, comes_first, contradicts, fits,
   ranked_hints, guesses_follow_sizes, has_arc, has_size_for_each, have_same_arcs,
   is_chain_from_known, is_earlier_edge, is_forced, is_hint, goes_down, is_order, is_ranked,
-  is_sorted_by_edge, follows_sizes, is_sorted_without_repeats, is_transitive_orientation, keeps,
-  meets, never_guesses_down, ranks_before, rules_out_arcs,
+  is_sorted_by_edge, follows_sizes, is_transitive_orientation, keeps, meets, never_guesses_down,
+  ranks_before, rules_out_arcs,
 }
 import ./partial {
   adds_choice, has_all_forced, is_at_or_before, is_consistent, is_implied, is_open, leads_to, spans,
@@ -33,9 +34,7 @@ import ./trail as trails { Trail }
 
 // A direction for each edge of a graph, such that two steps always imply a direct edge.
 pub type Order { later: ArcSet }
-  claim every a: Int, b: Int {
-    if @points(a, b) { b < @later.node_count() }
-  }
+  claim @later.ends_at_nodes()
 
 pub type Orientation = transitive(Order) | contradiction(List<Arc>)
 
@@ -43,7 +42,7 @@ pub type Orientation = transitive(Order) | contradiction(List<Arc>)
 pub fn Order.precedes(self, a: Int, b: Int) -> Bool {
   claim result == @points(a, b)
 
-  0 <= a < @later.node_count() and 0 <= b < @later.node_count() and @later.has(a, b)
+  @later.contains(a, b)
 }
 
 // Returns each edge once, with its direction, sorted by `from` and then by `to`.
@@ -51,26 +50,7 @@ pub fn Order.arcs(self) -> List<Arc> {
   claim every arc: Arc { result.has(arc) == @points(arc.from, arc.to) }
   claim is_sorted_without_repeats(result)
 
-  var arcs = List<Arc>()
-  for from in 0..@later.node_count() {
-    invariant every arc: Arc {
-      arcs.has(arc) == (arc.from < from and @points(arc.from, arc.to))
-    }
-
-    targets = @later.targets(from)
-    for at, to in targets {
-      invariant every arc: Arc {
-        arcs.has(arc)
-          == (@points(arc.from, arc.to)
-            and (arc.from < from
-              or arc.from == from and (at == targets.size or arc.to < targets[at])))
-      }
-
-      arcs.push(Arc { from, to })
-    }
-  }
-
-  arcs
+  @later.list()
 }
 
 pub fn orient(graph: Graph) -> Orientation {

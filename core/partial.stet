@@ -4,9 +4,10 @@
 
 part proofs/classes, proofs/completion
 
+import ./arc { Arc }
 import ./graph {
-  Arc, Graph, are_edges, can_be_kept, can_be_oriented, can_point, fits, has_arc, is_forced,
-  is_order, keeps,
+  Graph, are_edges, can_be_kept, can_be_oriented, can_point, fits, has_arc, is_forced, is_order,
+  keeps,
 }
 
 pub spec fn has_all_forced(graph: Graph, arcs: [Arc]) -> Bool {
