@@ -47,6 +47,9 @@ pub fn orient(graph: Graph) -> Orientation {
     if result is :contradiction(chain) { graphs.rules_out_arcs(graph, chain) }
   }
 
+  // The other calls' claims compare their chains with the core's, so this makes it the same one.
+  claim if orientation.orient(graph) returns core { identical(result, core) }
+
   orientation.orient(graph)
 }
 
@@ -81,13 +84,9 @@ pub fn find_orderings(graph: Graph) -> Finding {
     }
   }
 
-  complement = graph.complement()
-  match take orient(complement) {
-    :transitive(missing) => :two_orderings(order, orderings.combine(graph, order, missing))
-    :contradiction(chain) => {
-      proof orderings.missing_edges_rule_out_lists(graph, complement, chain)
-      :order_only(order, chain)
-    }
+  match take orderings.find_lists(graph, order) {
+    :found(lists) => :two_orderings(order, lists)
+    :ruled_out(chain) => :order_only(order, chain)
   }
 }
 
@@ -251,13 +250,8 @@ fn add_lists(graph: Graph, take answer: GuidedOrientation) -> GuidedFinding {
     :clash(chains) => return :clash(chains)
   }
 
-  complement = graph.complement()
-  match take orient(complement) {
-    :transitive(missing) =>
-      :two_orderings(order, certainty, orderings.combine(graph, order, missing))
-    :contradiction(chain) => {
-      proof orderings.missing_edges_rule_out_lists(graph, complement, chain)
-      :order_only(order, certainty, chain)
-    }
+  match take orderings.find_lists(graph, order) {
+    :found(lists) => :two_orderings(order, certainty, lists)
+    :ruled_out(chain) => :order_only(order, certainty, chain)
   }
 }

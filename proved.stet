@@ -32,29 +32,23 @@ pub proof fn listing_is_ignored(node_count: Size, pairs: [(Int, Int)], relisted:
 
 // Apart from a refusal, no part of an answer depends on the sequence of the known directions, or on
 // how often they're repeated.
-pub proof fn sequence_of_known_is_ignored(graph: Graph, known: [Arc], relisted: [Arc]) {
-  require are_edges(graph, known), have_same_arcs(known, relisted)
-
-  claim identical(orient_with(graph, known), orient_with(graph, relisted))
-  claim identical(find_orderings_with(graph, known), find_orderings_with(graph, relisted))
-
-  same_directions_are_identical(graph, known, relisted)
-}
-
-// Nor does it with sizes.
-pub proof fn sequence_of_known_is_ignored_with_sizes(
+pub proof fn sequence_of_known_is_ignored(
   graph: Graph,
   known: [Arc],
   relisted: [Arc],
   sizes: [Int],
 ) {
-  require are_edges(graph, known), have_same_arcs(known, relisted), sizes.size == graph.node_count()
+  require are_edges(graph, known), have_same_arcs(known, relisted)
 
-  claim identical(orient_by_size(graph, known, sizes), orient_by_size(graph, relisted, sizes))
-  claim identical(
-    find_orderings_by_size(graph, known, sizes),
-    find_orderings_by_size(graph, relisted, sizes),
-  )
+  claim identical(orient_with(graph, known), orient_with(graph, relisted))
+  claim identical(find_orderings_with(graph, known), find_orderings_with(graph, relisted))
+  claim if sizes.size == graph.node_count() {
+    identical(orient_by_size(graph, known, sizes), orient_by_size(graph, relisted, sizes))
+      and identical(
+        find_orderings_by_size(graph, known, sizes),
+        find_orderings_by_size(graph, relisted, sizes),
+      )
+  }
 
   same_directions_are_identical(graph, known, relisted)
 }

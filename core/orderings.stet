@@ -1,10 +1,13 @@
-// Turns two orientations, of a graph's edges and of its missing edges, into two orderings.
+// Finds two lists that reproduce an order, by directing the graph's missing edges too.
 
 part proofs/two_lists
 
 import ./arc { Arc }
-import ./graph { Graph, comes_first, contradicts, is_transitive_orientation, rules_out_orientation }
-import ./orientation { Order }
+import ./graph {
+  Graph, can_be_oriented, comes_first, contradicts, is_transitive_orientation, rules_out_arcs,
+  rules_out_orientation,
+}
+import ./orientation { Order, is_plain_contradiction, orient }
 
 // Two lists of all the nodes. One node precedes another in both exactly when an edge points that
 // way.
@@ -31,9 +34,28 @@ pub fn Orderings.coordinates(self) -> List<Point> {
   List.filled_by(@first.size, node => Point { x: xs[node], y: ys[node] })
 }
 
+pub type Lists = found(Orderings) | ruled_out(chain: List<Arc>)
+
+// Returns two lists for the order, or a chain of missing edges that rules out any.
+pub fn find_lists(graph: Graph, order: Order) -> Lists {
+  proved require order.orients(graph)
+  claim if result is :found(lists) { are_right_lists(graph, order, lists) }
+  claim if result is :ruled_out(chain) { rules_out_lists(graph, chain) }
+
+  complement = graph.complement()
+  match take orient(complement) {
+    :transitive(missing) => :found(combine(graph, order, missing))
+    :contradiction(chain) => {
+      proof rules_out_arcs(complement, chain)
+      proof missing_edges_rule_out_lists(graph, complement, chain)
+      :ruled_out(chain)
+    }
+  }
+}
+
 // Between them, the two orders direct every pair, and they never close a cycle. That's still so if
 // `missing` is reversed. So each way gives a list, and the lists differ on just the missing edges.
-pub fn combine(graph: Graph, order: Order, missing: Order) -> Orderings {
+fn combine(graph: Graph, order: Order, missing: Order) -> Orderings {
   proved require order.orients(graph) and orients_missing(missing, graph)
   claim result.first.size == graph.node_count() and result.reproduce(order)
   claim every a: Int, b: Int { result.disagree(a, b) == missing.points(a, b) }
@@ -76,6 +98,21 @@ fn positions(list: [Int]) -> List<Size> {
 }
 
 // The claims are written in these terms.
+
+// The lists have every node, reproduce the order, and direct the missing edges in the first way.
+pub spec fn are_right_lists(graph: Graph, order: Order, lists: Orderings) -> Bool {
+  lists.first.size == graph.node_count()
+    and lists.reproduce(order)
+    and if graph.complement() returns complement { lists.are_first_for(complement) }
+}
+
+// No two lists give the graph, and the chain is the one that `orient` gives for its missing edges.
+pub spec fn rules_out_lists(graph: Graph, chain: [Arc]) -> Bool {
+  not has_two_lists(graph)
+    and if graph.complement() returns complement {
+      is_plain_contradiction(complement, chain) and not can_be_oriented(complement)
+    }
+}
 
 pub spec fn lists_each_node(list: [Int], count: Int) -> Bool {
   list.size == count

@@ -204,6 +204,12 @@ pub spec fn Order.is_first_for(self, graph: Graph) -> Bool {
   comes_first(graph, [], none, (a, b) => @points(a, b))
 }
 
+// The chain contradicts itself, and it's the one that `orient` gives.
+pub spec fn is_plain_contradiction(graph: Graph, chain: [Arc]) -> Bool {
+  contradicts(graph, chain)
+    and if orient(graph) returns plain { plain is :contradiction(same) and same == chain }
+}
+
 // The sets of unused arcs agree with the trail, which has no arc twice.
 spec fn Search.matches(self, graph: Graph) -> Bool {
   @trail.arcs.all_distinct(arc => arc)
