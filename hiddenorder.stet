@@ -58,23 +58,16 @@ pub fn orient(graph: Graph) -> Orientation {
 pub fn find_orderings(graph: Graph) -> Finding {
   claim never panics
   claim terminates
-  claim if result is :two_orderings(order, lists) {
-    order.orients(graph) and lists.first.size == graph.node_count() and lists.reproduce(order)
+  claim match result {
+    :two_orderings(order, lists) => order.orients(graph)
+      and order.is_first_for(graph)
+      and orderings.are_right_lists(graph, order, lists)
+    :order_only(order, chain) =>
+      order.orients(graph) and order.is_first_for(graph) and orderings.rules_out_lists(graph, chain)
+    :contradiction(chain) => graphs.contradicts(graph, chain)
+      and not graphs.can_be_oriented(graph)
+      and not orderings.has_two_lists(graph)
   }
-
-  claim if result is :order_only(order, chain) {
-    order.orients(graph) and graphs.contradicts(graph.complement(), chain)
-  }
-
-  claim if result is :contradiction(chain) { graphs.contradicts(graph, chain) }
-  claim if result is :two_orderings(order, lists) {
-    order.is_first_for(graph) and lists.are_first_for(graph.complement())
-  }
-
-  claim if result is :order_only(order, _) { order.is_first_for(graph) }
-  claim if orderings.has_two_lists(graph) { result is :two_orderings(_, _) }
-  claim if graphs.can_be_oriented(graph) { result is not :contradiction(_) }
-  claim if graphs.can_be_oriented(graph.complement()) { result is not :order_only(_, _) }
 
   order = match take orient(graph) {
     :transitive(found) => found
@@ -98,20 +91,7 @@ pub fn orient_with(graph: Graph, known: [Arc]) -> GuidedOrientation fails BadDir
   claim terminates
   claim succeeds == graphs.are_edges(graph, known)
   claim if fails problem { graphs.names_first_bad_direction(problem, graph, known) }
-  claim if succeeds and result is :transitive(order, certainty) {
-    orientation.is_answer(graph, known, none, order, certainty)
-  }
-
-  claim if succeeds and result is :contradiction(chain) {
-    graphs.contradicts(graph, chain)
-      and if orient(graph) returns plain { identical(plain, :contradiction(chain)) }
-  }
-
-  claim if succeeds and result is :clash(chains) {
-    graphs.clashes(graph, known, chains) and graphs.can_be_oriented(graph)
-  }
-
-  claim if graphs.can_be_kept(graph, known) { succeeds and result is :transitive(_, _) }
+  claim if succeeds { orientation.is_right(graph, known, none, result) }
 
   sorted = graphs.checked_directions(graph, known)
   answer = orientation.orient_guided(graph, sorted, sizes: none)
@@ -125,36 +105,7 @@ pub fn find_orderings_with(graph: Graph, known: [Arc]) -> GuidedFinding fails Ba
   claim terminates
   claim succeeds == graphs.are_edges(graph, known)
   claim if fails problem { graphs.names_first_bad_direction(problem, graph, known) }
-  claim if succeeds and result is :two_orderings(order, certainty, lists) {
-    orientation.is_answer(graph, known, none, order, certainty)
-      and lists.first.size == graph.node_count()
-      and lists.reproduce(order)
-      and lists.are_first_for(graph.complement())
-  }
-
-  claim if succeeds and result is :order_only(order, certainty, chain) {
-    orientation.is_answer(graph, known, none, order, certainty)
-      and graphs.contradicts(graph.complement(), chain)
-      and identical(orient(graph.complement()), :contradiction(chain))
-  }
-
-  claim if succeeds and result is :contradiction(chain) {
-    graphs.contradicts(graph, chain)
-      and if orient(graph) returns plain { identical(plain, :contradiction(chain)) }
-  }
-
-  claim if succeeds and result is :clash(chains) {
-    graphs.clashes(graph, known, chains) and graphs.can_be_oriented(graph)
-  }
-
-  claim if graphs.can_be_kept(graph, known) {
-    succeeds and result is :two_orderings(_, _, _) | :order_only(_, _, _)
-  }
-
-  claim if succeeds
-      and (orderings.has_two_lists(graph) or graphs.can_be_oriented(graph.complement())) {
-    result is not :order_only(_, _, _)
-  }
+  claim if succeeds { is_right_finding(graph, known, none, result) }
 
   add_lists(graph, orient_with(graph, known))
 }
@@ -167,26 +118,8 @@ pub fn orient_by_size(graph: Graph, known: [Arc], sizes: [Int]) -> GuidedOrienta
   claim terminates
   claim succeeds == (graphs.are_edges(graph, known) and sizes.size == graph.node_count())
   claim if fails BadDirection(problem) { graphs.names_first_bad_direction(problem, graph, known) }
-  claim if fails BadSizes(problem) {
-    graphs.are_edges(graph, known) and graphs.gives_both_counts(problem, graph, sizes)
-  }
-
-  claim if succeeds and result is :transitive(order, certainty) {
-    orientation.is_answer(graph, known, sizes, order, certainty)
-  }
-
-  claim if succeeds and result is :contradiction(chain) {
-    graphs.contradicts(graph, chain)
-      and if orient(graph) returns plain { identical(plain, :contradiction(chain)) }
-  }
-
-  claim if succeeds and result is :clash(chains) {
-    graphs.clashes(graph, known, chains) and graphs.can_be_oriented(graph)
-  }
-
-  claim if graphs.can_be_kept(graph, known) and sizes.size == graph.node_count() {
-    succeeds and result is :transitive(_, _)
-  }
+  claim if fails BadSizes(problem) { graphs.refuses_sizes(problem, graph, known, sizes) }
+  claim if succeeds { orientation.is_right(graph, known, sizes, result) }
 
   sorted = graphs.checked_directions(graph, known)
   graphs.check_sizes(graph, sizes)
@@ -202,40 +135,8 @@ pub fn find_orderings_by_size(graph: Graph, known: [Arc], sizes: [Int]) -> Guide
   claim terminates
   claim succeeds == (graphs.are_edges(graph, known) and sizes.size == graph.node_count())
   claim if fails BadDirection(problem) { graphs.names_first_bad_direction(problem, graph, known) }
-  claim if fails BadSizes(problem) {
-    graphs.are_edges(graph, known) and graphs.gives_both_counts(problem, graph, sizes)
-  }
-
-  claim if succeeds and result is :two_orderings(order, certainty, lists) {
-    orientation.is_answer(graph, known, sizes, order, certainty)
-      and lists.first.size == graph.node_count()
-      and lists.reproduce(order)
-      and lists.are_first_for(graph.complement())
-  }
-
-  claim if succeeds and result is :order_only(order, certainty, chain) {
-    orientation.is_answer(graph, known, sizes, order, certainty)
-      and graphs.contradicts(graph.complement(), chain)
-      and identical(orient(graph.complement()), :contradiction(chain))
-  }
-
-  claim if succeeds and result is :contradiction(chain) {
-    graphs.contradicts(graph, chain)
-      and if orient(graph) returns plain { identical(plain, :contradiction(chain)) }
-  }
-
-  claim if succeeds and result is :clash(chains) {
-    graphs.clashes(graph, known, chains) and graphs.can_be_oriented(graph)
-  }
-
-  claim if graphs.can_be_kept(graph, known) and sizes.size == graph.node_count() {
-    succeeds and result is :two_orderings(_, _, _) | :order_only(_, _, _)
-  }
-
-  claim if succeeds
-      and (orderings.has_two_lists(graph) or graphs.can_be_oriented(graph.complement())) {
-    result is not :order_only(_, _, _)
-  }
+  claim if fails BadSizes(problem) { graphs.refuses_sizes(problem, graph, known, sizes) }
+  claim if succeeds { is_right_finding(graph, known, sizes, result) }
 
   add_lists(graph, orient_by_size(graph, known, sizes))
 }
@@ -253,5 +154,31 @@ fn add_lists(graph: Graph, take answer: GuidedOrientation) -> GuidedFinding {
   match take orderings.find_lists(graph, order) {
     :found(lists) => :two_orderings(order, certainty, lists)
     :ruled_out(chain) => :order_only(order, certainty, chain)
+  }
+}
+
+// The finding is a right answer of `orient_with` or `orient_by_size`, along with its two lists or
+// the chain that rules them out.
+spec fn is_right_finding(
+  graph: Graph,
+  known: [Arc],
+  sizes: [Int]?,
+  finding: GuidedFinding,
+) -> Bool {
+  match finding {
+    :two_orderings(order, certainty, lists) => orientation.is_right(
+      graph,
+      known,
+      sizes,
+      :transitive(order, certainty),
+    ) and orderings.are_right_lists(graph, order, lists)
+    :order_only(order, certainty, chain) => orientation.is_right(
+      graph,
+      known,
+      sizes,
+      :transitive(order, certainty),
+    ) and orderings.rules_out_lists(graph, chain)
+    :contradiction(chain) => orientation.is_right(graph, known, sizes, :contradiction(chain))
+    :clash(chains) => orientation.is_right(graph, known, sizes, :clash(chains))
   }
 }

@@ -16,20 +16,18 @@ pub type GuidedOrientation =
 pub fn orient_guided(graph: Graph, known: [Arc], sizes: [Int]?) -> GuidedOrientation {
   proved require are_edges(graph, known) and is_sorted_without_repeats(known)
   proved require has_size_for_each(graph, sizes)
-  claim if result is :transitive(order, certainty) {
-    is_answer(graph, known, sizes, order, certainty)
-  }
-
-  claim if result is :contradiction(chain) {
-    contradicts(graph, chain) and identical(orient(graph), :contradiction(chain))
-  }
-
-  claim if result is :clash(chains) { clashes(graph, known, chains) and can_be_oriented(graph) }
+  claim is_right(graph, known, sizes, result)
 
   var search = match take settle(graph, known) {
     :kept(so_far) => so_far
-    :contradiction(chain) => return :contradiction(chain)
-    :clash(chains) => return :clash(chains)
+    :contradiction(chain) => {
+      proof rules_out_arcs(graph, chain)
+      return :contradiction(chain)
+    }
+    :clash(chains) => {
+      proof clash_rules_out_orders(graph, known, chains)
+      return :clash(chains)
+    }
   }
 
   proof needed_arcs_are_settled(graph, known, search.trail.arcs)
@@ -68,10 +66,7 @@ fn settle(graph: Graph, known: [Arc]) -> Settling {
       and is_needed(graph, known, [], search.trail.arcs)
   }
 
-  claim if result is :contradiction(chain) {
-    contradicts(graph, chain) and identical(orient(graph), :contradiction(chain))
-  }
-
+  claim if result is :contradiction(chain) { is_plain_contradiction(graph, chain) }
   claim if result is :clash(chains) { clashes(graph, known, chains) and can_be_oriented(graph) }
 
   match take orient(graph) {

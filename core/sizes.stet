@@ -74,8 +74,11 @@ pub spec fn has_size_for_each(graph: Graph, sizes: [Int]?) -> Bool {
   if sizes is some(given) { given.size == graph.node_count() }
 }
 
-pub spec fn gives_both_counts(problem: BadSizes, graph: Graph, sizes: [Int]) -> Bool {
-  problem.size_count == sizes.size and problem.node_count == graph.node_count()
+// The refusal has both counts, and no bad direction should have come before it.
+pub spec fn refuses_sizes(problem: BadSizes, graph: Graph, known: [Arc], sizes: [Int]) -> Bool {
+  are_edges(graph, known)
+    and problem.size_count == sizes.size
+    and problem.node_count == graph.node_count()
 }
 
 // A hint is an edge that's pointed by its sizes, whether or not any order can point it that way.

@@ -2,14 +2,6 @@
 
 part of orientation
 
-pub spec fn is_right(graph: Graph, known: [Arc], sizes: [Int]?, answer: GuidedOrientation) -> Bool {
-  match answer {
-    :transitive(order, certainty) => is_answer(graph, known, sizes, order, certainty)
-    :contradiction(chain) => contradicts(graph, chain)
-    :clash(chains) => clashes(graph, known, chains)
-  }
-}
-
 pub proof fn holds_for_any_listing(
   graph: Graph,
   known: [Arc],
@@ -20,18 +12,17 @@ pub proof fn holds_for_any_listing(
   require have_same_arcs(sorted, known), is_right(graph, sorted, sizes, answer)
 
   claim is_right(graph, known, sizes, answer)
-  claim if can_be_kept(graph, known) { answer is :transitive(_, _) }
 
   match answer {
     :transitive(order, certainty) =>
-      is_answer_for_both(graph, known, sorted, sizes, order, certainty)
-    :contradiction(chain) => rules_out_arcs(graph, chain)
+      is_right_order_for_both(graph, known, sorted, sizes, order, certainty)
+    :contradiction(_) => {}
     :clash(chains) => clash_rules_out_orders(graph, known, chains)
   }
 }
 
 // The same orders fit both lists, and each part of an answer is only about those.
-proof fn is_answer_for_both(
+proof fn is_right_order_for_both(
   graph: Graph,
   known: [Arc],
   sorted: [Arc],
@@ -39,9 +30,9 @@ proof fn is_answer_for_both(
   order: Order,
   certainty: Certainty,
 ) {
-  require have_same_arcs(sorted, known), is_answer(graph, sorted, sizes, order, certainty)
+  require have_same_arcs(sorted, known), is_right_order(graph, sorted, sizes, order, certainty)
 
-  claim is_answer(graph, known, sizes, order, certainty)
+  claim is_right_order(graph, known, sizes, order, certainty)
 
   same_orders_fit(graph, known, sorted)
   prove every arc: Arc {

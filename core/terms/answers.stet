@@ -2,8 +2,19 @@
 
 part of orientation
 
+// An answer is a contradiction only if the graph has no order, and a clash only if it has orders
+// and none keeps the known directions.
+pub spec fn is_right(graph: Graph, known: [Arc], sizes: [Int]?, answer: GuidedOrientation) -> Bool {
+  match answer {
+    :transitive(order, certainty) => is_right_order(graph, known, sizes, order, certainty)
+    :contradiction(chain) => is_plain_contradiction(graph, chain) and not can_be_oriented(graph)
+    :clash(chains) =>
+      clashes(graph, known, chains) and can_be_oriented(graph) and not can_be_kept(graph, known)
+  }
+}
+
 // The order keeps the known directions, it's the first that does, and its arcs are marked rightly.
-pub spec fn is_answer(
+pub spec fn is_right_order(
   graph: Graph,
   known: [Arc],
   sizes: [Int]?,
