@@ -7,7 +7,7 @@ part proofs/classes, proofs/completion
 import ./arc { Arc }
 import ./graph {
   Graph, are_edges, can_be_kept, can_be_oriented, can_point, fits, has_arc, is_forced, is_order,
-  keeps,
+  is_real_list, keeps,
 }
 
 pub spec fn has_all_forced(graph: Graph, arcs: [Arc]) -> Bool {

@@ -105,12 +105,6 @@ proof fn class_points_one_way(graph: Graph, choice: Arc, arc: Arc) {
   }
 }
 
-pub proof fn order_is_consistent(graph: Graph, order: [Arc]) {
-  require is_order(graph, order)
-
-  claim is_consistent(graph, order)
-}
-
 // The node has an edge to both ends of the arc, and neither step by way of it is in the class.
 spec fn is_apex(graph: Graph, choice: Arc, node: Int, arc: Arc) -> Bool {
   graph.joins(arc.from, node)

@@ -237,7 +237,7 @@ proof fn is_kept_if_complete(graph: Graph, order: List<Arc>, taken: [Arc]) {
   spec arcs =
     order.map(arc => if taken.has(arc) { arc } else { Arc { from: arc.to, to: arc.from } })
 
-  require order.size <= 1 << 48, is_order(graph, order), is_consistent(graph, taken)
+  require is_real_list(order), is_order(graph, order), is_consistent(graph, taken)
   require every arc in order { taken.has(arc) or has_arc(taken, arc.to, arc.from) }
 
   claim can_be_kept(graph, taken)
@@ -263,7 +263,7 @@ proof fn is_kept_if_complete(graph: Graph, order: List<Arc>, taken: [Arc]) {
 
 // The first `done` edges of some order have been directed.
 proof fn completes_from(graph: Graph, order: List<Arc>, taken: [Arc], done: Int) {
-  require order.size <= 1 << 48
+  require is_real_list(order)
   require is_order(graph, order), is_consistent(graph, taken), 0 <= done <= order.size
   require every at in 0..done {
     taken.has(order[at]) or has_arc(taken, order[at].to, order[at].from)

@@ -6,7 +6,7 @@ proof fn ends_with_first_order(graph: Graph, search: Search, order: Order) {
   spec trail = search.trail
 
   require search.is_at_rest(graph), trail.has_reached(graph, graph.node_count())
-  require identical(order.later, search.unused_into), trail.arcs.size <= 1 << 48
+  require identical(order.later, search.unused_into), is_real_list(trail.arcs)
 
   claim order.orients(graph) and order.is_first_for(graph) and can_be_oriented(graph)
 

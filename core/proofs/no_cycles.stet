@@ -74,7 +74,7 @@ pub proof fn is_transitive(trail: Trail, graph: Graph) {
 
 pub proof fn shows_graph_has_order(trail: Trail, graph: Graph) {
   require is_transitive_orientation(graph, (a, b) => trail.points(a, b))
-  require trail.arcs.size <= 1 << 48
+  require is_real_list(trail.arcs)
 
   claim can_be_oriented(graph)
 

@@ -282,7 +282,7 @@ proof fn other_goes_against_sizes(
 ) {
   require went_by_rank(graph, known, sizes, taken), fits(graph, known, taken)
   require fits(graph, known, other), taken.has(arc), not other.has(arc)
-  require taken.size <= 1 << 48, other.size <= 1 << 48
+  require is_real_list(taken), is_real_list(other)
 
   claim not guesses_follow_sizes(graph, known, sizes, (a, b) => has_arc(other, a, b))
   claim if goes_down(sizes, arc.from, arc.to) {
@@ -307,7 +307,7 @@ proof fn follows_sizes_if_any_order_does(
   taken: List<Arc>,
   order: Order,
 ) {
-  require is_ranked_order(graph, known, sizes, order, taken), taken.size <= 1 << 48
+  require is_ranked_order(graph, known, sizes, order, taken), is_real_list(taken)
 
   claim order.follows_sizes_if_possible(graph, known, sizes)
   claim order.only_guesses_down_if_all_do(graph, known, sizes)

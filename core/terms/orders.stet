@@ -29,6 +29,10 @@ pub spec fn is_order(graph: Graph, arcs: [Arc]) -> Bool {
   is_transitive_orientation(graph, (from, to) => arcs.has(Arc { from, to }))
 }
 
+// A lemma's list may have any length, but `any arcs: List<Arc>` and `every` only go over those that
+// a program could hold. So a lemma that offers its list as one of those requires this.
+pub spec fn is_real_list(arcs: [Arc]) -> Bool { arcs.size <= Size.max_items() }
+
 pub spec fn can_be_oriented(graph: Graph) -> Bool {
   any arcs: List<Arc> { is_order(graph, arcs) }
 }
