@@ -8,8 +8,8 @@ must terminate
 
 import ./core/arc
 import ./core/graph as graphs
-import ./core/orderings
-import ./core/orientation
+import ./core/orderings { are_right_lists, rules_out_lists }
+import ./core/orientation { is_plain_contradiction, is_right }
 
 pub type Graph = graphs.Graph
 pub type BadPair = graphs.BadPair
@@ -47,7 +47,7 @@ pub fn orient(graph: Graph) -> Orientation {
     if result is :contradiction(chain) { graphs.rules_out_arcs(graph, chain) }
   }
 
-  // The other calls' claims compare their chains with the core's, so this makes it the same one.
+  // `is_plain_contradiction` compares a chain with the core's answer, which is this call's too.
   claim if orientation.orient(graph) returns core { identical(result, core) }
 
   orientation.orient(graph)
@@ -59,12 +59,11 @@ pub fn find_orderings(graph: Graph) -> Finding {
   claim never panics
   claim terminates
   claim match result {
-    :two_orderings(order, lists) => order.orients(graph)
-      and order.is_first_for(graph)
-      and orderings.are_right_lists(graph, order, lists)
+    :two_orderings(order, lists) =>
+      order.orients(graph) and order.is_first_for(graph) and are_right_lists(graph, order, lists)
     :order_only(order, chain) =>
-      order.orients(graph) and order.is_first_for(graph) and orderings.rules_out_lists(graph, chain)
-    :contradiction(chain) => graphs.contradicts(graph, chain)
+      order.orients(graph) and order.is_first_for(graph) and rules_out_lists(graph, chain)
+    :contradiction(chain) => is_plain_contradiction(graph, chain)
       and not graphs.can_be_oriented(graph)
       and not orderings.has_two_lists(graph)
   }
@@ -91,7 +90,7 @@ pub fn orient_with(graph: Graph, known: [Arc]) -> GuidedOrientation fails BadDir
   claim terminates
   claim succeeds == graphs.are_edges(graph, known)
   claim if fails problem { graphs.names_first_bad_direction(problem, graph, known) }
-  claim if succeeds { orientation.is_right(graph, known, none, result) }
+  claim if succeeds { is_right(graph, known, none, result) }
 
   sorted = graphs.checked_directions(graph, known)
   answer = orientation.orient_guided(graph, sorted, sizes: none)
@@ -119,7 +118,7 @@ pub fn orient_by_size(graph: Graph, known: [Arc], sizes: [Int]) -> GuidedOrienta
   claim succeeds == (graphs.are_edges(graph, known) and sizes.size == graph.node_count())
   claim if fails BadDirection(problem) { graphs.names_first_bad_direction(problem, graph, known) }
   claim if fails BadSizes(problem) { graphs.refuses_sizes(problem, graph, known, sizes) }
-  claim if succeeds { orientation.is_right(graph, known, sizes, result) }
+  claim if succeeds { is_right(graph, known, sizes, result) }
 
   sorted = graphs.checked_directions(graph, known)
   graphs.check_sizes(graph, sizes)
@@ -166,19 +165,15 @@ spec fn is_right_finding(
   finding: GuidedFinding,
 ) -> Bool {
   match finding {
-    :two_orderings(order, certainty, lists) => orientation.is_right(
+    :two_orderings(order, certainty, lists) => is_right(
       graph,
       known,
       sizes,
       :transitive(order, certainty),
-    ) and orderings.are_right_lists(graph, order, lists)
-    :order_only(order, certainty, chain) => orientation.is_right(
-      graph,
-      known,
-      sizes,
-      :transitive(order, certainty),
-    ) and orderings.rules_out_lists(graph, chain)
-    :contradiction(chain) => orientation.is_right(graph, known, sizes, :contradiction(chain))
-    :clash(chains) => orientation.is_right(graph, known, sizes, :clash(chains))
+    ) and are_right_lists(graph, order, lists)
+    :order_only(order, certainty, chain) =>
+      is_right(graph, known, sizes, :transitive(order, certainty)) and rules_out_lists(graph, chain)
+    :contradiction(chain) => is_right(graph, known, sizes, :contradiction(chain))
+    :clash(chains) => is_right(graph, known, sizes, :clash(chains))
   }
 }

@@ -22,10 +22,10 @@ import ./arc_set { ArcSet }
 import ./graph {
   Graph, agree_before, are_edges, can_avoid_guessing_down, can_be_kept, can_be_oriented,
   can_follow_sizes, can_point, clash_rules_out_orders, clashes, comes_first, contradicts, fits,
-  ranked_hints, guesses_follow_sizes, has_arc, has_size_for_each, have_same_arcs,
-  is_chain_from_known, is_earlier_edge, is_forced, is_hint, goes_down, is_order, is_real_list,
-  is_ranked, is_sorted_by_edge, follows_sizes, is_transitive_orientation, keeps, meets,
-  never_guesses_down, ranks_before, rules_out_arcs,
+  follows_sizes, goes_down, guesses_follow_sizes, has_arc, has_size_for_each, have_same_arcs,
+  is_chain_from_known, is_earlier_edge, is_forced, is_hint, is_order, is_ranked, is_real_list,
+  is_sorted_by_edge, is_transitive_orientation, keeps, meets, never_guesses_down, ranked_hints,
+  ranks_before, rules_out_arcs,
 }
 import ./partial {
   adds_choice, has_all_forced, is_at_or_before, is_consistent, is_implied, is_open, leads_to, spans,

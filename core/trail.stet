@@ -5,7 +5,7 @@ part proofs/no_cycles, proofs/new_edges, proofs/size, proofs/first_order
 import ./arc { Arc }
 import ./graph {
   Graph, agree_before, are_edges, can_be_oriented, comes_first, has_arc, is_chain, is_earlier_edge,
-  is_forced, is_order, is_real_list, is_preferred, is_transitive_orientation,
+  is_forced, is_order, is_preferred, is_real_list, is_transitive_orientation,
 }
 
 // `causes[i]` is the position of the earlier arc that forced `arcs[i]`, or i for a free choice.
