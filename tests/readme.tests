@@ -54,6 +54,12 @@ test "a path gives the clash that is shown" {
   expect readme_shows("\n    {chains}\n")
 }
 
+test "the clash that is longer than it need be is the one that is shown" {
+  known = as_arcs(model.ring(5) + [(0, 2), (1, 4)])
+  :clash(chains) = orient_with(Graph(5, model.all_pairs(5)), known) else panic("they clash")
+  expect readme_shows("You get {chains}, though")
+}
+
 test "the example of sizes prints what its comments say" {
   expect readme_shows("folders = Graph.new(5, [(0, 1), (0, 2), (0, 3), (0, 4), (1, 3), (1, 4)])\n")
   expect readme_shows("orient_by_size(folders, [], [90, 50, 30, 20, 10])")
@@ -86,4 +92,15 @@ test "a tie, a stale size and one that's far off give the orders that are shown"
   far_off = [50, 200, 10, 10]
   expect readme_shows("is the largest, and you get {folder_by_size(far_off)}.")
   expect folder_by_size(far_off, as_arcs([(2, 0)])) == "[1->0, 2->0, 3->0]"
+}
+
+fn branches_by_size(false_pairs: model.Pairs) -> Text {
+  folders = Graph(5, false_pairs + [(0, 1), (0, 2), (0, 3), (0, 4), (1, 3), (2, 4)])
+  :transitive(order, _) = orient_by_size(folders, [], [90, 40, 40, 10, 10]) else panic("it fits")
+  "{order.arcs()}"
+}
+
+test "a false pair changes the order as is shown" {
+  expect readme_shows("the true order, {branches_by_size([])}.")
+  expect readme_shows("3–4 added, you get {branches_by_size([(3, 4)])},")
 }
