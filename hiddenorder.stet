@@ -165,14 +165,10 @@ spec fn is_right_finding(
   finding: GuidedFinding,
 ) -> Bool {
   match finding {
-    :two_orderings(order, certainty, lists) => is_right(
-      graph,
-      known,
-      sizes,
-      :transitive(order, certainty),
-    ) and are_right_lists(graph, order, lists)
+    :two_orderings(order, certainty, lists) => are_right_lists(graph, order, lists)
+      and is_right(graph, known, sizes, :transitive(order, certainty))
     :order_only(order, certainty, chain) =>
-      is_right(graph, known, sizes, :transitive(order, certainty)) and rules_out_lists(graph, chain)
+      rules_out_lists(graph, chain) and is_right(graph, known, sizes, :transitive(order, certainty))
     :contradiction(chain) => is_right(graph, known, sizes, :contradiction(chain))
     :clash(chains) => is_right(graph, known, sizes, :clash(chains))
   }
