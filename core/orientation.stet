@@ -166,6 +166,7 @@ fn Search.add_forced_by(edit self, graph: Graph, cause: Size) {
   @unused_from.compact(arc.from)
   targets = @unused_from.targets_outside(arc.from, graph.arcs(), arc.to)
   for at, to in targets {
+    // Each arc that's added has this one cause.
     invariant @matches(graph) and @trail.is_justified(graph) and @trail.adds_to(before, cause)
     invariant every i in 0..targets.size { @trail.points(arc.from, targets[i]) == (i < at) }
 

@@ -24,6 +24,8 @@ proof fn spanning_arc_is_edge(graph: Graph, taken: [Arc], choice: Arc, arc: Arc,
   claim graph.joins(arc.from, arc.to)
 
   class_is_open(graph, taken, choice)
+
+  // The middle arc has no direction yet, so no taken arc can force it either way.
   prove is_undirected(graph, taken, middle)
   if arc.from != middle.from {
     prove not is_forced(
